@@ -1,0 +1,56 @@
+// The lemmas which show that a flood reaches just the cells that have a path.
+part of flood
+
+spec fn has_spread_from(cell: Cell, steps: Steps, open: Mask) -> Bool {
+  every next: Cell {
+    if share_edge(cell, next) and open[next] { steps[next] is not none }
+  }
+}
+
+// The queue has the cells that were reached, and the flood has spread from the first `done` of
+// them.
+spec fn is_under_way(steps: Steps, queue: [Cell], done: Int, sources: Mask, open: Mask) -> Bool {
+  (every cell: Cell { (steps[cell] is not none) == queue.has(cell) })
+    and (every cell: Cell { not sources[cell] or steps[cell] is not none })
+    and (every cell: Cell { steps[cell] is none or has_path(cell, sources, open) })
+    and (every i in 0..min(done, queue.size) { has_spread_from(queue[i], steps, open) })
+}
+
+proof fn path_found(trail: Trail, end: Cell, sources: Mask, open: Mask) {
+  require trail.leads_to(end, sources, open)
+  claim has_path(end, sources, open)
+}
+
+proof fn sources_have_paths(sources: Mask, open: Mask) {
+  claim every cell: Cell {
+    if sources[cell] { has_path(cell, sources, open) }
+  } by {
+    path_found(Trail { cells: [cell] }, cell, sources, open)
+  }
+}
+
+proof fn path_goes_on(cell: Cell, next: Cell, sources: Mask, open: Mask) {
+  require has_path(cell, sources, open) and share_edge(cell, next) and open[next]
+  claim has_path(next, sources, open)
+
+  prove every trail: Trail {
+    if trail.leads_to(cell, sources, open) { has_path(next, sources, open) }
+  } by {
+    path_found(Trail { cells: trail.cells + [next] }, next, sources, open)
+  }
+}
+
+// Once a flood has nowhere left to spread, every path lies inside it.
+proof fn no_path_escapes(steps: Steps, sources: Mask, open: Mask) {
+  require every cell: Cell { not sources[cell] or steps[cell] is not none }
+  require every cell: Cell { steps[cell] is none or has_spread_from(cell, steps, open) }
+  claim every cell: Cell { steps[cell] is not none or not has_path(cell, sources, open) }
+
+  prove every cell: Cell {
+    every trail: Trail {
+      if trail.leads_to(cell, sources, open) {
+        every i in 0..trail.cells.size { steps[trail.cells[i]] is not none }
+      }
+    }
+  }
+}
