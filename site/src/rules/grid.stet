@@ -5,6 +5,7 @@ pub const cell_count = side * side
 
 pub type Cell = Int where 0 <= it < cell_count
 
+pub fn cell_at(column: Int, row: Int) -> Cell { row * side + column }
 pub fn column_of(cell: Cell) -> Int { cell % side }
 pub fn row_of(cell: Cell) -> Int { cell / side }
 

@@ -1,4 +1,5 @@
-// The lemmas which show that a flood reaches just the cells that have a path.
+// The lemmas which show that a flood reaches just the cells that have a path, and how paths
+// behave.
 part of flood
 
 spec fn has_spread_from(cell: Cell, steps: Steps, open: Mask) -> Bool {
@@ -21,7 +22,7 @@ proof fn path_found(trail: Trail, end: Cell, sources: Mask, open: Mask) {
   claim has_path(end, sources, open)
 }
 
-proof fn sources_have_paths(sources: Mask, open: Mask) {
+pub proof fn sources_have_paths(sources: Mask, open: Mask) {
   claim every cell: Cell {
     if sources[cell] { has_path(cell, sources, open) }
   } by {
@@ -29,7 +30,7 @@ proof fn sources_have_paths(sources: Mask, open: Mask) {
   }
 }
 
-proof fn path_goes_on(cell: Cell, next: Cell, sources: Mask, open: Mask) {
+pub proof fn path_goes_on(cell: Cell, next: Cell, sources: Mask, open: Mask) {
   require has_path(cell, sources, open) and share_edge(cell, next) and open[next]
   claim has_path(next, sources, open)
 
@@ -52,5 +53,33 @@ proof fn no_path_escapes(steps: Steps, sources: Mask, open: Mask) {
         every i in 0..trail.cells.size { steps[trail.cells[i]] is not none }
       }
     }
+  }
+}
+
+// Closing cells that no path reaches leaves every path as it was.
+pub proof fn path_survives(
+  end: Cell,
+  sources: Mask,
+  open: Mask,
+  kept_sources: Mask,
+  kept_open: Mask,
+) {
+  require has_path(end, sources, open)
+  require every cell: Cell {
+    if has_path(cell, sources, open) {
+      kept_sources[cell] == sources[cell] and kept_open[cell] == open[cell]
+    }
+  }
+
+  claim has_path(end, kept_sources, kept_open)
+
+  prove every trail: Trail {
+    if trail.leads_to(end, sources, open) { has_path(end, kept_sources, kept_open) }
+  } by {
+    prove every i in 0..trail.cells.size { has_path(trail.cells[i], sources, open) } by {
+      path_found(Trail { cells: trail.cells[..i + 1] }, trail.cells[i], sources, open)
+    }
+
+    path_found(trail, end, kept_sources, kept_open)
   }
 }

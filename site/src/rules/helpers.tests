@@ -1,0 +1,14 @@
+import ./floor { Floor, Strength }
+import ./grid { cell_at, cell_count }
+
+// A floor of fives, with these rows drawn over its top left corner.
+pub fn patched(rows: [Str]) -> Floor {
+  var floor = Floor { tiles: List.filled(cell_count, some(Strength(5))) }
+  for row, line in rows {
+    for column, mark in line.bytes {
+      floor.tiles[cell_at(column, row)] = mark.to_digit(10).map(digit => Strength(digit))
+    }
+  }
+
+  floor
+}
