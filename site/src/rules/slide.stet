@@ -1,0 +1,141 @@
+// How pucks slide, bounce and knock each other. A slide goes in fixed ticks, so a shot always turns
+// out the same, whether it's being played, forecast or watched at any frame rate.
+import json { Json }
+import ./floor { Floor }
+import ./grid { Cell, side }
+import ./puck { Puck, cell_under, radius }
+import ./vector { Vector }
+
+pub const ticks_a_second = 240
+const tick_seconds = 1.0 / F64(ticks_a_second)
+
+// How many tiles a shot slides at full power, if it meets nothing.
+const longest_slide = 20.0
+
+// How much speed a puck loses, in tiles a second each second.
+const friction = 7.0
+
+// The share of its speed that's kept after meeting the wall, and after meeting a puck.
+const wall_bounce = 0.88
+const puck_bounce = 0.94
+
+pub const least_power = 5
+pub const full_power = 100
+
+pub type Heading = Int where 0 <= it < 360
+pub type Power = Int where least_power <= it <= full_power
+
+pub data Shot { puck: Int, heading: Heading, power: Power }
+Shot is Json
+
+pub type Obstacle = wall | puck(id: Int)
+pub data Bump { obstacle: Obstacle, place: Vector, speed: F64 }
+
+// The floor doesn't change while pucks slide. A puck that has gone over an edge stays in the list,
+// where it fell.
+pub type Slide {
+  floor: Floor,
+  pub readonly pucks: List<Puck>,
+  pub readonly velocities: List<Vector>,
+  pub readonly crossings: List<Cell> = [],
+  pub readonly bumps: List<Bump> = [],
+  pub readonly ticks: Int = 0,
+}
+
+pub fn Slide.new(floor: Floor, pucks: [Puck], shot: Shot) -> Slide {
+  distance = longest_slide * F64(shot.power) / F64(full_power)
+  launch = Vector.heading(shot.heading) * (2.0 * friction * distance).sqrt()
+  Slide {
+    floor,
+    pucks,
+    velocities: pucks.map(puck => if puck.id == shot.puck { launch } else { Vector {} }),
+  }
+}
+
+pub fn Slide.is_over(self) -> Bool { @velocities.all(velocity => velocity.is_zero()) }
+
+pub fn Slide.finished(take self) -> Slide {
+  var slide = self
+  while not slide.is_over() { slide.tick() }
+  slide
+}
+
+pub fn Slide.tick(edit self) {
+  for index in 0..@pucks.size {
+    if @velocities[index].is_zero() { continue }
+    for other in 0..@pucks.size {
+      if other != index { @knock(index, other) }
+    }
+
+    @glide(index)
+  }
+
+  @ticks += 1
+}
+
+// If two pucks are about to touch, they trade speed along the line between their centers.
+fn Slide.knock(edit self, index: Int, other: Int) {
+  gap = @pucks[other].position - @pucks[index].position
+  closing = @velocities[index] - @velocities[other]
+  seconds = seconds_to_touch(gap, closing) else return
+  if seconds > tick_seconds or not @floor.has_tile(@pucks[other].cell()) { return }
+
+  line = (gap - closing * seconds).with_length(1.0)
+  speed = closing.dot(line)
+  push = line * (speed * (1.0 + puck_bounce) / 2.0)
+  @velocities[index] -= push
+  @velocities[other] += push
+  place = @pucks[other].position - line * radius
+  @bumps.push(Bump { obstacle: :puck(@pucks[other].id), place, speed })
+}
+
+// Solves |gap - closing * t| = 2 * radius for the first t.
+fn seconds_to_touch(gap: Vector, closing: Vector) -> F64? {
+  approach = gap.dot(closing)
+  if approach <= 0.0 { return none }
+  clearance = gap.dot(gap) - 4.0 * radius * radius
+  discriminant = approach * approach - closing.dot(closing) * clearance
+  if discriminant <= 0.0 { return none }
+  clearance / (approach + discriminant.sqrt())
+}
+
+// A puck has crossed a tile each time that its center leaves it.
+fn Slide.glide(edit self, index: Int) {
+  from = @pucks[index].position
+  to = @rebound(index, from + @velocities[index] * tick_seconds)
+  speed = @velocities[index].length()
+  @velocities[index] = @velocities[index].with_length(max(0.0, speed - friction * tick_seconds))
+
+  // In a crowd, a puck waits a tick for the one ahead to move off.
+  if @is_blocked(index, to) { return }
+  @pucks[index].position = to
+  if cell_under(to) != cell_under(from) { @crossings.push(cell_under(from)) }
+  if not @floor.has_tile(cell_under(to)) { @velocities[index] = Vector {} }
+}
+
+// Where a puck that's bound for `target` gets to, once the wall has turned it back.
+fn Slide.rebound(edit self, index: Int, target: Vector) -> Vector {
+  place = Vector { x: mirrored(target.x), y: mirrored(target.y) }
+  if place == target { return target }
+
+  edit velocity = @velocities[index]
+  if place.x != target.x { velocity.x = -velocity.x }
+  if place.y != target.y { velocity.y = -velocity.y }
+  velocity *= wall_bounce
+  @bumps.push(Bump { obstacle: :wall, place, speed: velocity.length() })
+  place
+}
+
+fn mirrored(coordinate: F64) -> F64 {
+  nearest = coordinate.clamp(radius, F64(side) - radius)
+  nearest + (nearest - coordinate)
+}
+
+fn Slide.is_blocked(self, index: Int, place: Vector) -> Bool {
+  @pucks.any(other => {
+    gap = other.position - place
+    other.id != @pucks[index].id
+      and gap.dot(gap) < 4.0 * radius * radius
+      and @floor.has_tile(other.cell())
+  })
+}
