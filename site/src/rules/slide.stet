@@ -55,12 +55,22 @@ pub fn Slide.new(floor: Floor, pucks: [Puck], shot: Shot) -> Slide {
 pub fn Slide.is_over(self) -> Bool { @velocities.all(velocity => velocity.is_zero()) }
 
 pub fn Slide.finished(take self) -> Slide {
+  claim are_same_pucks(result.pucks, old @pucks)
+
   var slide = self
   while not slide.is_over() { slide.tick() }
   slide
 }
 
+// The same pucks in the same order, wherever they've moved to.
+pub spec fn are_same_pucks(now: [Puck], before: [Puck]) -> Bool {
+  now.size == before.size
+    and every i in 0..now.size { now[i].id == before[i].id and now[i].team == before[i].team }
+}
+
 pub fn Slide.tick(edit self) {
+  claim are_same_pucks(@pucks, old @pucks)
+
   for index in 0..@pucks.size {
     if @velocities[index].is_zero() { continue }
     for other in 0..@pucks.size {

@@ -1,0 +1,76 @@
+// The game between shots: whose turn it is, what a shot does, and who has won.
+import ./floor { Floor }
+import ./grid { Cell }
+import ./puck { Puck, Team }
+import ./slide { Shot, Slide }
+
+pub type Outcome = won(Team) | draw
+
+pub type Game { pub readonly floor: Floor, pub readonly pucks: List<Puck>, pub readonly turn: Team }
+  // Between shots, nothing is left hanging: every tile has a path to the wall, and every puck has a
+  // tile.
+  claim @floor.is_settled()
+  claim every puck in @pucks { @floor.has_tile(puck.cell()) }
+
+// Lets the floor collapse, and keeps the pucks that still have a tile.
+pub fn Game.new(floor: Floor, pucks: [Puck], turn: Team) -> Game {
+  claim result.floor == floor.collapsed() and result.turn == turn
+  claim identical(result.pucks, pucks.filter(puck => result.floor.has_tile(puck.cell())))
+
+  left = floor.collapsed()
+  Game { floor: left, pucks: pucks.filter(puck => left.has_tile(puck.cell())), turn }
+}
+
+pub fn Game.count(self, team: Team) -> Int { @pucks.count(puck => puck.team == team) }
+
+pub fn Game.outcome(self) -> Outcome? {
+  claim (result == :draw) == @pucks.is_empty()
+  claim every team: Team {
+    (result == :won(team)) == (@pucks.size > 0 and every puck in @pucks { puck.team == team })
+  }
+
+  match (@count(:red) > 0, @count(:gold) > 0) {
+    (true, true) => none
+    (true, false) => :won(:red)
+    (false, true) => :won(:gold)
+    (false, false) => :draw
+  }
+}
+
+pub fn Game.allows(self, shot: Shot) -> Bool {
+  @outcome() is none and @pucks.any(puck => puck.id == shot.puck and puck.team == @turn)
+}
+
+// A shot at the moment that it's struck.
+pub fn Game.slide(self, shot: Shot) -> Slide { Slide(@floor, @pucks, shot) }
+
+// The game after a shot, or none if that shot isn't allowed.
+pub fn Game.after(self, shot: Shot) -> Game? {
+  claim (result is not none)
+    == ((any puck in @pucks { puck.id == shot.puck and puck.team == @turn })
+      and any puck in @pucks { puck.team != @turn })
+  claim if result is some(next) {
+    next.turn != @turn and next.floor == @floor.worn(@slide(shot).finished().crossings).collapsed()
+  }
+
+  // The hole only grows, no tile gets stronger, and nobody gains a puck.
+  claim if result is some(next) {
+    every cell: Cell {
+      if next.floor.tiles[cell] is some(now) {
+        @floor.tiles[cell] is some(before) and now <= before
+      }
+    }
+  }
+
+  claim if result is some(next) {
+    every puck in next.pucks {
+      any before in @pucks { before.id == puck.id and before.team == puck.team }
+    }
+  }
+
+  claim if result is some(next) { next.pucks.size <= @pucks.size }
+
+  if not @allows(shot) { return none }
+  slide = @slide(shot).finished()
+  Game(@floor.worn(slide.crossings), slide.pucks, @turn.rival())
+}
