@@ -1,0 +1,23 @@
+// Ways for page tests to read the floor.
+import test_tabs { BrowserTab, css }
+
+// What one row of the floor shows, with a dot for each gap.
+pub fn row(tab: BrowserTab, number: Int) -> Text {
+  var marks = ""
+  for column in 0..11 {
+    marks.add(tab.texts(css(".tiles [data-cell='{number * 11 + column}']")).first() else ".")
+  }
+
+  marks
+}
+
+// The column and the row that a puck is drawn on.
+pub fn place_of(tab: BrowserTab, id: Int) -> (Int, Int) {
+  transform = tab.attribute(css(".puck[data-id='{id}']"), "transform") else ""
+  (x, y) = transform.replace("translate(", "").replace(")", "").cut(' ')
+  (tile_at(x), tile_at(y else ""))
+}
+
+fn tile_at(units: Str) -> Int {
+  ((units.to_float() else panic("not a number")) / 60.0).floor().to_int_clamped()
+}
