@@ -4,8 +4,11 @@ import ./game { Game }
 import ./grid { Cell, cell_at, cell_count }
 import ./puck { Puck, Team, center_of }
 
-pub table Arena | label: Str | blurb: Str {
-  well          | "The Well" | "Four plates, with weak seams between them."
+pub table Arena | label: Str   | blurb: Str {
+  well          | "The Well"   | "Thin in the middle, and thinner with every shot."
+  lace          | "Lace"       | "Stout stones, tied together by threads."
+  rafts         | "Rafts"      | "Short and wild. Each raft hangs by a few tiles."
+  flagstones    | "Flagstones" | "A thick floor, for a patient game."
 }
 
 // Each floor looks the same from both ends, so Gold's pucks are Red's turned halfway round.
@@ -24,17 +27,63 @@ pub fn Arena.opening(self, first: Team) -> Game {
 
 fn Arena.red_cells(self) -> List<Cell> {
   match self {
-    :well => [cell_at(2, 8), cell_at(4, 8), cell_at(6, 8), cell_at(8, 8)]
+    :rafts => [cell_at(2, 7), cell_at(3, 8), cell_at(7, 8), cell_at(8, 7)]
+    else => [cell_at(2, 8), cell_at(4, 8), cell_at(6, 8), cell_at(8, 8)]
   }
 }
 
 fn Arena.picture(self) -> Str {
   match self {
     :well => well
+    :lace => lace
+    :rafts => rafts
+    :flagstones => flagstones
   }
 }
 
 const well = """
+  5 4 4 4 3 3 3 4 4 4 5
+  4 3 3 3 3 2 3 3 3 3 4
+  4 3 3 3 2 2 2 3 3 3 4
+  3 3 2 2 2 2 2 2 2 3 3
+  3 2 2 2 2 2 2 2 2 2 3
+  3 2 2 2 2 . 2 2 2 2 3
+  3 2 2 2 2 2 2 2 2 2 3
+  3 3 2 2 2 2 2 2 2 3 3
+  4 3 3 3 2 2 2 3 3 3 4
+  4 3 3 3 3 2 3 3 3 3 4
+  5 4 4 4 3 3 3 4 4 4 5
+  """
+
+const lace = """
+  3 3 3 3 3 3 3 3 3 3 3
+  3 1 2 1 3 1 3 1 2 1 3
+  3 2 5 5 2 5 2 5 5 2 3
+  3 1 5 5 1 5 1 5 5 1 3
+  3 2 1 2 2 2 2 2 1 2 3
+  3 1 5 5 2 . 2 5 5 1 3
+  3 2 1 2 2 2 2 2 1 2 3
+  3 1 5 5 1 5 1 5 5 1 3
+  3 2 5 5 2 5 2 5 5 2 3
+  3 1 2 1 3 1 3 1 2 1 3
+  3 3 3 3 3 3 3 3 3 3 3
+  """
+
+const rafts = """
+  4 4 4 4 4 4 4 4 4 4 4
+  4 1 1 1 1 4 1 1 1 1 4
+  4 1 6 6 6 1 6 6 6 1 4
+  4 1 6 6 6 1 6 6 6 1 4
+  4 1 6 6 6 2 6 6 6 1 4
+  4 4 1 1 2 . 2 1 1 4 4
+  4 1 6 6 6 2 6 6 6 1 4
+  4 1 6 6 6 1 6 6 6 1 4
+  4 1 6 6 6 1 6 6 6 1 4
+  4 1 1 1 1 4 1 1 1 1 4
+  4 4 4 4 4 4 4 4 4 4 4
+  """
+
+const flagstones = """
   5 5 5 5 5 5 5 5 5 5 5
   5 4 4 4 4 4 4 4 4 4 5
   5 4 4 4 4 3 4 4 4 4 5

@@ -1,14 +1,22 @@
-test "a game opens with four pucks each, one small hole, and the weakest tiles on its rim" (
-  arena: Arena,
-  first: Team,
-) {
+test "a game opens with four pucks each, and one small hole" (arena: Arena, first: Team) {
   game = arena.opening(first)
-  floor = game.floor
   expect game.count(:red) == 4 and game.count(:gold) == 4 and game.turn == first
-  expect floor.tile_count() == cell_count - 1
+  expect game.floor.tile_count() == cell_count - 1
+}
+
+test "one crossing brings down any tile on the rim, so no tile goes sooner" (arena: Arena) {
+  floor = arena.opening(:red).floor
   for cell in 0..cell_count {
-    strength = floor.tiles[cell] else continue
-    expect if floor.is_on_rim(cell) { strength == 2 } else { strength >= 2 }
+    if floor.is_on_rim(cell) { expect not floor.worn([cell]).collapsed().has_tile(cell) }
+  }
+}
+
+test "on the plain floors, every other tile outlasts the rim" {
+  floor = each(Arena.well, Arena.flagstones).opening(:red).floor
+  for cell in 0..cell_count {
+    if floor.has_tile(cell) and not floor.is_on_rim(cell) {
+      expect floor.worn([cell]).collapsed().has_tile(cell)
+    }
   }
 }
 
