@@ -1,5 +1,5 @@
-import test_tabs { css, open_tab }
-import ./helpers { place_of, row }
+import test_tabs { css, open_tab, wait }
+import ./helpers { place_of, row, strike }
 
 with test_tabs
 
@@ -10,4 +10,33 @@ test "the page opens on a floor with one hole, and four pucks each" {
   expect tab.texts(css(".puck[data-team=red]")) == ["3", "2", "2", "3"]
   expect tab.count(css(".puck[data-team=gold]")) == 4
   expect place_of(tab, 0) == (2, 8) and place_of(tab, 4) == (8, 2)
+}
+
+test "a shot takes one from each tile that it crosses" {
+  tab = open_tab("/")
+  expect row(tab, 8) == "43332223334"
+  strike(tab, 1, 270, 10)
+  wait(2s)
+  expect row(tab, 8) == "42232223334" and place_of(tab, 0) == (0, 8)
+  expect tab.texts(css(".puck[data-id='0']")) == ["4"]
+}
+
+test "the rim stands while the puck slides, and then the crack runs back along its track" {
+  tab = open_tab("/")
+  strike(tab, 2, 0, 20)
+  wait(1s)
+  expect row(tab, 5) == "32221.22223" and row(tab, 8) == "43331223334"
+  expect tab.is_disabled("Shoot")
+  wait(2s)
+  expect row(tab, 5) == "3222..22223" and row(tab, 8) == "4333.223334"
+  expect place_of(tab, 1) == (4, 4) and tab.is_enabled("Shoot")
+}
+
+test "a puck that slides into the hole is lost" {
+  tab = open_tab("/")
+  strike(tab, 1, 45, 60)
+  wait(600ms)
+  expect tab.count(css(".sinking")) == 1
+  wait(2s)
+  expect tab.count(css(".puck[data-team=red]")) == 3
 }

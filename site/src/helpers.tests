@@ -21,3 +21,15 @@ pub fn place_of(tab: BrowserTab, id: Int) -> (Int, Int) {
 fn tile_at(units: Str) -> Int {
   ((units.to_float() else panic("not a number")) / 60.0).floor().to_int_clamped()
 }
+
+// Shoots the player's first, second, third or fourth puck, by the sliders.
+pub fn strike(tab: BrowserTab, puck: Int, heading: Int, power: Int) {
+  line_up(tab, puck, heading, power)
+  tab.click("Shoot")
+}
+
+pub fn line_up(tab: BrowserTab, puck: Int, heading: Int, power: Int) {
+  tab.click("Puck {puck}")
+  tab.type("Direction", "{heading}")
+  tab.type("Power", "{power}")
+}

@@ -4,6 +4,7 @@ import ./pucks { Piece }
 import ./room { Depths, Paints, Wall }
 import ./scale { picture_size, wall_width }
 import ./tiles { Tiles }
+import ./wreckage { Falling, Marks }
 
 pub view Board() {
   <svg
@@ -11,12 +12,15 @@ pub view Board() {
     viewBox="{-wall_width} {-wall_width} {picture_size} {picture_size}"
     role="img"
     aria-label="The floor"
-    data-team={session.game.turn.name}
   >
     <Paints/>
     <Depths/>
-    <Tiles floor={session.game.floor}/>
+    <Falling scene={session.scene}/>
+    <Tiles floor={session.scene.floor}/>
     <Wall/>
-    for puck in session.game.pucks { <Piece puck={puck} floor={session.game.floor}/> }
+    <Marks scene={session.scene}/>
+    for puck in session.scene.pucks {
+      <Piece puck={puck} strength={session.scene.floor.tiles[puck.cell()]}/>
+    }
   </svg>
 }

@@ -52,6 +52,8 @@ pub fn Slide.new(floor: Floor, pucks: [Puck], shot: Shot) -> Slide {
   }
 }
 
+pub fn Slide.worn_floor(self) -> Floor { @floor.worn(@crossings) }
+
 pub fn Slide.is_over(self) -> Bool { @velocities.all(velocity => velocity.is_zero()) }
 
 pub fn Slide.finished(take self) -> Slide {

@@ -1,0 +1,23 @@
+.controls {
+  display: grid;
+  grid-template-columns: auto minmax(0, 1fr) 2.6rem;
+  gap: 0.5rem 0.75rem;
+  align-items: center;
+  margin: 0;
+  padding: 0.9rem 1rem;
+  border: 1px solid var(--line);
+  border-radius: 14px;
+  background: var(--panel);
+  font-size: 0.875rem;
+  transition: opacity 0.3s;
+}
+
+.controls:disabled { opacity: 0.5 }
+.segmented { display: flex; grid-column: span 2 }
+.segmented button { flex: 1 }
+.figure { text-align: end; font-variant-numeric: tabular-nums }
+label { margin: 0; font-weight: inherit }
+input { width: 100%; accent-color: var(--team) }
+
+.shoot { grid-column: 1 / -1; border: 0; background: var(--team); color: #1a0b0b; font-weight: 700 }
+.shoot:enabled:hover { filter: brightness(1.12) }
