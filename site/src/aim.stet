@@ -1,4 +1,5 @@
 // The shot that a player is lining up.
+import ./rules/forecast { Forecast }
 import ./rules/game { Game }
 import ./rules/puck { Puck }
 import ./rules/slide { Shot, full_power, least_power }
@@ -17,6 +18,8 @@ pub live shot: Shot? = if session.is_players_turn {
 } else {
   none
 }
+
+pub live forecast = @shot.map(shot => Forecast(session.game, shot))
 
 fn toward_rival(puck: Puck, game: Game) -> Shot {
   gaps =

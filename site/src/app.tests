@@ -1,5 +1,5 @@
 import test_tabs { css, open_tab, wait }
-import ./helpers { place_of, row, strike }
+import ./helpers { line_up, place_of, row, strike }
 
 with test_tabs
 
@@ -39,4 +39,21 @@ test "a puck that slides into the hole is lost" {
   expect tab.count(css(".sinking")) == 1
   wait(2s)
   expect tab.count(css(".puck[data-team=red]")) == 3
+}
+
+test "the guide marks the tiles that a shot would cross, and those that would fall" {
+  tab = open_tab("/")
+  line_up(tab, 2, 0, 10)
+  expect tab.count(css(".crossed")) == 2 and tab.count(css(".doomed")) == 0
+  expect tab.attribute(css(".track"), "points") == "270.0 510.0 270.0 389.3"
+
+  tab.type("Power", "20")
+  expect tab.count(css(".doomed")) == 4
+  for cell in [59, 70, 81, 92] { expect tab.count(css(".doomed[data-cell='{cell}']")) == 1 }
+  expect tab.count(css(".warning")) == 0 and tab.count(css(".arrow")) == 0
+
+  tab.type("Power", "50")
+  expect tab.attribute(css(".arrow"), "transform") == "translate(270.0 150.0) rotate(0)"
+  line_up(tab, 1, 45, 50)
+  expect tab.count(css(".warning")) == 1
 }

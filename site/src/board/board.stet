@@ -1,5 +1,7 @@
 // The picture of the game.
+import ../aim
 import ../session
+import ./guide { Guide }
 import ./pucks { Piece }
 import ./room { Depths, Paints, Wall }
 import ./scale { picture_size, wall_width }
@@ -19,6 +21,7 @@ pub view Board() {
     <Tiles floor={session.scene.floor}/>
     <Wall/>
     <Marks scene={session.scene}/>
+    if aim.forecast is some(forecast) { <Guide forecast={forecast}/> }
     for puck in session.scene.pucks {
       <Piece puck={puck} strength={session.scene.floor.tiles[puck.cell()]}/>
     }

@@ -18,6 +18,15 @@ pub view Paints() {
       <stop offset="0.5" stop-color="#fff" stop-opacity="0"/>
       <stop offset="1" stop-color="#00202a" stop-opacity="0.1"/>
     </linearGradient>
+    <pattern
+      id="hatching"
+      width="10"
+      height="10"
+      patternUnits="userSpaceOnUse"
+      patternTransform="rotate(45)"
+    >
+      <rect width="4" height="10" fill="#c13cff" opacity="0.45"/>
+    </pattern>
   </defs>
 }
 

@@ -1,0 +1,39 @@
+// Draws the forecast of the shot that's being lined up.
+import ../rules/forecast { Forecast }
+import ../rules/grid { Cell }
+import ./scale { moved_to, moved_to_cell, point }
+
+pub view Guide(forecast: Forecast) {
+  line = forecast.path.map(point).join(" ")
+
+  <g class="guide">
+    for cell in Set.of(forecast.crossed) key cell { <Square class="crossed" cell={cell}/> }
+    for cell in forecast.doomed key cell { <Square class="doomed" cell={cell}/> }
+    <polyline class="casing" points={line}/>
+    <polyline class="track" points={line}/>
+    <g transform={moved_to(forecast.end)}>
+      <circle class="ghost" r="22"/>
+      if forecast.ending == :falls { <path class="warning" d="M-10 -10L10 10M10 -10L-10 10"/> }
+    </g>
+    if forecast.ending is :hits(place, direction) {
+      <path
+        class="arrow"
+        d="M-3 -20V-50H-10L0 -67L10 -50H3V-20Z"
+        transform="{moved_to(place)} rotate({direction.degrees()})"
+      />
+    }
+  </g>
+}
+
+view Square(cell: Cell, ...rect) {
+  <rect
+    x="-27"
+    y="-27"
+    width="54"
+    height="54"
+    rx="4"
+    data-cell={cell}
+    transform={moved_to_cell(cell)}
+    ...
+  />
+}

@@ -1,0 +1,42 @@
+// What a player is shown of a shot before taking it. The forecast stops at the first puck that's
+// hit, and leaves the rest to the player's eye.
+import ./game { Game }
+import ./grid { Cell }
+import ./slide { Shot, Slide }
+import ./vector { Vector }
+
+pub type Ending = stops | falls | hits(place: Vector, direction: Vector)
+
+// The `doomed` tiles fall whatever happens after a hit, since more wear can only bring down more.
+pub data Forecast {
+  path: List<Vector>,
+  end: Vector,
+  ending: Ending,
+  crossed: List<Cell>,
+  doomed: List<Cell>,
+}
+
+pub fn Forecast.new(game: Game, shot: Shot) -> Forecast {
+  shooter = game.pucks.find_where(puck => puck.id == shot.puck) else panic("there's no such puck")
+  var slide = game.slide(shot)
+  while not slide.is_over() and slide.bumps.all(bump => bump.obstacle == :wall) { slide.tick() }
+
+  puck = slide.pucks[shooter]
+  doomed = slide.worn_floor().falls().map(fall => fall.cell)
+  ending: Ending = if first_struck(slide) is some(struck) {
+    :hits(game.pucks[struck].position, slide.velocities[struck].with_length(1.0))
+  } else if doomed.has(puck.cell()) or not game.floor.has_tile(puck.cell()) {
+    :falls
+  } else {
+    :stops
+  }
+
+  banks = slide.bumps.filter(bump => bump.obstacle == :wall).map(bump => bump.place)
+  path = [game.pucks[shooter].position] + banks + [puck.position]
+  Forecast { path, end: puck.position, ending, crossed: slide.crossings, doomed }
+}
+
+fn first_struck(slide: Slide) -> Int? {
+  bump = try slide.bumps.first_where(bump => bump.obstacle != :wall)
+  slide.pucks.find_where(puck => bump.obstacle == :puck(puck.id))
+}

@@ -1,0 +1,38 @@
+import ./arena { Arena }
+import ./helpers { patched, puck_at }
+import ./slide { Heading, Power }
+
+test "a forecast follows a bank shot, and stops at the first puck" {
+  game = Game(patched([]), [puck_at(0, 1, 0), puck_at(1, 4, 0)], :red)
+  forecast = Forecast(game, Shot { puck: 0, heading: 270, power: 100 })
+  expect forecast.path.map(place => place.x.round()) == [2.0, 0.0, 4.0]
+  expect forecast.crossed == [1, 0, 1, 2]
+  expect forecast.ending is :hits(place, direction) and place.x == 4.5 and direction.x > 0.99
+}
+
+test "a forecast warns of a puck that cuts away its own ground" {
+  game =
+    Game(patched(["55555", "5..2.", "5.99.", "5...."]), [puck_at(0, 3, 1), puck_at(1, 9, 9)], :red)
+  forecast = Forecast(game, Shot { puck: 0, heading: 180, power: 5 })
+  expect forecast.ending == :falls and forecast.doomed == [14, 24, 25]
+}
+
+test "what a forecast promises comes true" (arena: Arena, strokes: List<(u8, Heading, Power)>) {
+  var game = arena.opening(:red)
+  for (pick, heading, power) in strokes {
+    if game.outcome() is not none { break }
+    own = game.pucks.filter(puck => puck.team == game.turn)
+    shot = Shot { puck: own[Int(pick) % own.size].id, heading, power }
+    forecast = Forecast(game, shot)
+    next = game.after(shot) else panic("the shot was refused")
+
+    expect forecast.doomed.all(cell => game.floor.has_tile(cell) and not next.floor.has_tile(cell))
+    if forecast.ending is not :hits(_, _) {
+      expect game.floor.tile_count() - next.floor.tile_count() == forecast.doomed.size
+      rest = next.pucks.first_where(puck => puck.id == shot.puck)?.position
+      expect rest == if forecast.ending == :falls { none } else { forecast.end }
+    }
+
+    game = next
+  }
+}
