@@ -1,25 +1,38 @@
 // The shot that a player is lining up.
+import ./pull { Pull }
 import ./rules/forecast { Forecast }
 import ./rules/game { Game }
 import ./rules/puck { Puck }
 import ./rules/slide { Shot, full_power, least_power }
+import ./rules/vector { Vector }
 import ./session
 
 const first_power = 20
 
+// A press within this many tiles of a puck picks it, since fingers aren't exact.
+const reach = 0.9
+
 // What the player has chosen in this turn, if anything.
 var chosen: Shot? = none
+pub var pull: Pull? = none
 
 pub live own_pucks = session.game.pucks.filter(puck => puck.team == session.game.turn)
 
 // This is none unless it's a player's turn.
 pub live shot: Shot? = if session.is_players_turn {
-  @chosen else @own_pucks.first().map(puck => toward_rival(puck, session.game))
+  @pull?.shot() else @chosen else @own_pucks.first().map(puck => toward_rival(puck, session.game))
 } else {
   none
 }
 
-pub live forecast = @shot.map(shot => Forecast(session.game, shot))
+pub live puck = @own_pucks.first_where(own => own.id == @shot?.puck)
+
+// A slack pull has no forecast, since letting go of it does nothing.
+pub live forecast: Forecast? = if @pull is some(pull) and pull.shot() is none {
+  none
+} else {
+  @shot.map(shot => Forecast(session.game, shot))
+}
 
 fn toward_rival(puck: Puck, game: Game) -> Shot {
   gaps =
@@ -28,8 +41,8 @@ fn toward_rival(puck: Puck, game: Game) -> Shot {
   Shot { puck: puck.id, heading: nearest.degrees(), power: first_power }
 }
 
-pub fn pick(puck: Puck) {
-  if @shot is some(shot) and shot.puck != puck.id { @chosen = toward_rival(puck, session.game) }
+pub fn pick(own: Puck) {
+  if @shot is some(shot) and shot.puck != own.id { @chosen = toward_rival(own, session.game) }
 }
 
 pub fn set_heading(degrees: Int) {
@@ -42,5 +55,36 @@ pub fn set_power(power: Int) {
 
 pub fn shoot() {
   session.shoot(@shot else return)
+  reset()
+}
+
+pub fn reset() {
   @chosen = none
+  @pull = none
+}
+
+pub fn grab(pointer: Int, place: Vector) {
+  if @pull is not none { return }
+  nearest = @own_pucks.min_by(own => (own.position - place).length()) else return
+  if (nearest.position - place).length() < reach { pick(nearest) }
+  @pull = @puck.map(picked => Pull(pointer, picked, place))
+}
+
+pub fn drag(pointer: Int, place: Vector) {
+  if edit @pull is some(pull) and pull.pointer == pointer { pull.place = place }
+}
+
+pub fn release(pointer: Int) {
+  if @pull?.pointer != pointer { return }
+  if @pull?.shot() is none { let_go() } else { shoot() }
+}
+
+pub fn let_go() { @pull = none }
+
+// A button that's released in another window is never reported.
+task let_go_on_blur {
+  loop {
+    await Window.wait_for(["blur"])
+    let_go()
+  }
 }

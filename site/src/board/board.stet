@@ -2,9 +2,10 @@
 import ../aim
 import ../session
 import ./guide { Guide }
-import ./pucks { Piece }
+import ./pucks { Halo, Piece }
 import ./room { Depths, Paints, Wall }
-import ./scale { picture_size, wall_width }
+import ./scale { picture_size, place_of, wall_width }
+import ./sling { Sling }
 import ./tiles { Tiles }
 import ./wreckage { Falling, Marks }
 
@@ -14,6 +15,15 @@ pub view Board() {
     viewBox="{-wall_width} {-wall_width} {picture_size} {picture_size}"
     role="img"
     aria-label="The floor"
+    class.ready={session.is_players_turn}
+    on.pointerdown={if event.button == 0 { aim.grab(event.id, place_of(event)) }}
+    on.pointermove={aim.drag(event.id, place_of(event))}
+    on.pointerup={aim.release(event.id)}
+    on.pointercancel={aim.let_go()}
+    on.contextmenu={
+      if aim.pull is not none { event.prevent_default() }
+      aim.let_go()
+    }
   >
     <Paints/>
     <Depths/>
@@ -21,7 +31,9 @@ pub view Board() {
     <Tiles floor={session.scene.floor}/>
     <Wall/>
     <Marks scene={session.scene}/>
-    if aim.forecast is some(forecast) { <Guide forecast={forecast}/> }
+    if aim.forecast is some(forecast) { <Guide forecast={forecast} floor={session.game.floor}/> }
+    if aim.pull is some(pull) { <Sling pull={pull}/> }
+    if aim.puck is some(picked) { <Halo puck={picked}/> }
     for puck in session.scene.pucks {
       <Piece puck={puck} strength={session.scene.floor.tiles[puck.cell()]}/>
     }

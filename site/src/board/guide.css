@@ -1,4 +1,4 @@
-.crossed { fill: var(--team); fill-opacity: 0.22 }
+.crossed { fill: #fff; fill-opacity: 0.2; stroke: var(--team); stroke-width: 2 }
 .doomed { fill: url(#hatching); stroke: var(--abyss); stroke-width: 3 }
 
 polyline { fill: none; stroke-linecap: round; stroke-linejoin: round; stroke-dasharray: 0 13 }
@@ -8,3 +8,14 @@ polyline { fill: none; stroke-linecap: round; stroke-linejoin: round; stroke-das
 .ghost { fill: var(--team); fill-opacity: 0.35; stroke: var(--team-dark); stroke-width: 2 }
 .warning { stroke: #fff; stroke-width: 5; stroke-linecap: round }
 .arrow { fill: #fff; stroke: #1a1426; stroke-width: 2; stroke-linejoin: round }
+
+text {
+  fill: #fff;
+  stroke: #1a1426;
+  stroke-width: 6;
+  stroke-linejoin: round;
+  paint-order: stroke;
+  font-size: 23px;
+  font-weight: 650;
+  text-anchor: middle;
+}

@@ -1,9 +1,10 @@
 // Draws the forecast of the shot that's being lined up.
+import ../rules/floor { Floor }
 import ../rules/forecast { Forecast }
 import ../rules/grid { Cell }
 import ./scale { moved_to, moved_to_cell, point }
 
-pub view Guide(forecast: Forecast) {
+pub view Guide(forecast: Forecast, floor: Floor) {
   line = forecast.path.map(point).join(" ")
 
   <g class="guide">
@@ -11,6 +12,12 @@ pub view Guide(forecast: Forecast) {
     for cell in forecast.doomed key cell { <Square class="doomed" cell={cell}/> }
     <polyline class="casing" points={line}/>
     <polyline class="track" points={line}/>
+    // The marks would hide these tiles' numbers, so they're written again on top.
+    for cell in Set.of(forecast.crossed + forecast.doomed) key cell {
+      if floor.tiles[cell] is some(strength) {
+        <text y="8" transform={moved_to_cell(cell)}>"{strength}"</text>
+      }
+    }
     <g transform={moved_to(forecast.end)}>
       <circle class="ghost" r="22"/>
       if forecast.ending == :falls { <path class="warning" d="M-10 -10L10 10M10 -10L-10 10"/> }

@@ -11,3 +11,12 @@ text { fill: #fff; font-size: 18px; font-weight: 700; text-anchor: middle }
 .sinking { transition: translate 0.3s ease-out; animation: sink 0.7s ease-in forwards }
 
 @keyframes sink { to { scale: 0.1; rotate: 200deg; opacity: 0 } }
+
+.halo { fill: #fff; stroke: var(--team); stroke-width: 3 }
+.pulse { fill: none }
+
+@media (prefers-reduced-motion: no-preference) {
+  .pulse { animation: pulse 1.6s ease-out infinite }
+}
+
+@keyframes pulse { to { scale: 1.5; opacity: 0 } }

@@ -24,3 +24,11 @@ pub view Piece(puck: Puck, strength: Strength?) {
     </g>
   </g>
 }
+
+// Marks the puck that's about to be shot.
+pub view Halo(puck: Puck) {
+  <g data-team={puck.team.name} transform={moved_to(puck.position)}>
+    <circle class="halo" cy="1" r={size + 6.0}/>
+    <circle class="halo pulse" cy="1" r={size + 6.0}/>
+  </g>
+}

@@ -25,7 +25,8 @@ pub view Paints() {
       patternUnits="userSpaceOnUse"
       patternTransform="rotate(45)"
     >
-      <rect width="4" height="10" fill="#c13cff" opacity="0.45"/>
+      <rect width="10" height="10" fill="#43176b" opacity="0.85"/>
+      <rect width="4" height="10" fill="#8d35cc"/>
     </pattern>
   </defs>
 }

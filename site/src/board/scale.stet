@@ -8,7 +8,13 @@ pub const wall_width = 18.0
 pub const floor_size = tile_size * F64(side)
 pub const picture_size = floor_size + 2.0 * wall_width
 
-pub fn units(tiles: F64) -> Text { (tiles * tile_size).to_fixed(1) }
+// Where the pointer is on the floor, at whatever size the picture is drawn.
+pub fn place_of(event: PointerEvent) -> Vector {
+  in_units = Vector { x: event.x, y: event.y } * (picture_size / event.width)
+  (in_units - Vector { x: wall_width, y: wall_width }) / tile_size
+}
+
+fn units(tiles: F64) -> Text { (tiles * tile_size).to_fixed(1) }
 
 // A point as a path or a list of points takes it.
 pub fn point(place: Vector) -> Text { "{units(place.x)} {units(place.y)}" }
