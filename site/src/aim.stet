@@ -45,6 +45,12 @@ pub fn pick(own: Puck) {
   if @shot is some(shot) and shot.puck != own.id { @chosen = toward_rival(own, session.game) }
 }
 
+pub fn pick_next() {
+  if @pull is not none { return }
+  index = @own_pucks.find(@puck else return) else return
+  pick(@own_pucks[(index + 1) % @own_pucks.size])
+}
+
 pub fn set_heading(degrees: Int) {
   @chosen = @shot.map(shot => Shot { ..shot, heading: degrees.floor_mod(360) })
 }

@@ -49,6 +49,14 @@ test "sliding back to the puck calls the shot off" with test_tabs {
   expect_no_shot(tab)
 }
 
+test "Escape calls the shot off" with test_tabs {
+  tab = open_tab("/")
+  pull_back(tab)
+  tab.press("escape")
+  tab.pointer_up()
+  expect_no_shot(tab)
+}
+
 test "a pull that begins while pucks are moving does nothing" with test_tabs {
   tab = open_tab("/")
   tab.click("Shoot")

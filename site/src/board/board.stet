@@ -1,5 +1,6 @@
 // The picture of the game.
 import ../aim
+import ../keys
 import ../session
 import ./guide { Guide }
 import ./pucks { Halo, Piece }
@@ -13,9 +14,12 @@ pub view Board() {
   <svg
     id="board"
     viewBox="{-wall_width} {-wall_width} {picture_size} {picture_size}"
-    role="img"
+    role="application"
+    tabindex="0"
+    autofocus
     aria-label="The floor"
     class.ready={session.is_players_turn}
+    on.keydown={keys.press(event)}
     on.pointerdown={if event.button == 0 { aim.grab(event.id, place_of(event)) }}
     on.pointermove={aim.drag(event.id, place_of(event))}
     on.pointerup={aim.release(event.id)}

@@ -1,0 +1,32 @@
+// Playing by keyboard.
+import widgets/shortcuts { Command, Listener }
+import ./aim
+
+pub type Action = turn(degrees: Int) | push(power: Int) | next_puck | shoot | let_go
+
+pub const commands: List<Command<Action>> = [
+  Command { id: :next_puck, label: "Pick the next puck", keys: "n" },
+  Command { id: :turn(-1), label: "Turn left", keys: "left" },
+  Command { id: :turn(1), label: "Turn right", keys: "right" },
+  Command { id: :turn(-10), label: "Turn left by 10°", keys: "shift+left" },
+  Command { id: :turn(10), label: "Turn right by 10°", keys: "shift+right" },
+  Command { id: :push(5), label: "More power", keys: "up" },
+  Command { id: :push(-5), label: "Less power", keys: "down" },
+  Command { id: :shoot, label: "Shoot", keys: "space" },
+  Command { id: :let_go, label: "Call off a pull", keys: "escape" },
+]
+
+var listener = Listener()
+
+pub fn press(event: KeyEvent) {
+  action = @listener.press(event, commands) else return
+  shot = aim.shot else return
+  match action {
+    :turn(degrees) => aim.set_heading(shot.heading + degrees)
+    :push(power) => aim.set_power(shot.power + power)
+    :next_puck => aim.pick_next()
+    // A key that's still held from the last turn mustn't take the next player's shot.
+    :shoot => if not event.repeat { aim.shoot() }
+    :let_go => aim.let_go()
+  }
+}

@@ -1,0 +1,35 @@
+import test_tabs { css, open_tab, wait }
+import ./helpers { place_of }
+
+with test_tabs
+
+test "a whole turn can be played by keyboard" {
+  tab = open_tab("/")
+  for key in ["n", "shift+left", "left", "up"] { tab.press(key) }
+  expect tab.texts(css(".figure")) == ["349°", "25%"]
+  for key in ["shift+right", "right", "down", "space"] { tab.press(key) }
+  wait(4s)
+  expect place_of(tab, 1) == (4, 4)
+}
+
+test "the power stops at its ends, and the pucks go round" {
+  tab = open_tab("/")
+  for _ in 0..4 { tab.press("n") }
+  expect tab.attribute("Puck 1", "aria-pressed") == "true"
+  for _ in 0..5 { tab.press("down") }
+  expect tab.value("Power") == "5"
+  for _ in 0..25 { tab.press("up") }
+  expect tab.value("Power") == "100"
+}
+
+test "a held arrow goes on turning, but a held Space shoots only once" {
+  tab = open_tab("/")
+  tab.key_down("right")
+  tab.key_repeat("right")
+  tab.key_up("right")
+  expect tab.value("Direction") == "2"
+  tab.key_down("space")
+  wait(4s)
+  tab.key_repeat("space")
+  expect tab.is_enabled("Shoot")
+}
