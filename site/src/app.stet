@@ -1,11 +1,19 @@
 import ./board/board { Board }
+import ./ending { Ending }
 import ./panel/controls { Controls }
+import ./panel/history { History }
+import ./panel/scoreboard { Scoreboard }
 import ./session
 
 view Page() {
   <main class="dark" data-team={session.game.turn.name}>
     <header><h1>"The Hole " <span>"Keeps Growing"</span></h1></header>
-    <div class="stage"><Board/></div>
+    <Scoreboard/>
+    <div class="stage">
+      <Board/>
+      if session.game.outcome() is some(outcome) { <Ending outcome={outcome}/> }
+    </div>
     <Controls/>
+    <History/>
   </main>
 }

@@ -1,4 +1,4 @@
-import test_tabs { css, open_tab, wait }
+import test_tabs { css, open_tab, role, wait }
 import ./helpers { line_up, place_of, row, strike }
 
 with test_tabs
@@ -56,4 +56,42 @@ test "the guide marks the tiles that a shot would cross, and those that would fa
   expect tab.attribute(css(".arrow"), "transform") == "translate(270.0 150.0) rotate(0)"
   line_up(tab, 1, 45, 50)
   expect tab.count(css(".warning")) == 1
+}
+
+test "the score, the status and the list of shots follow the game" {
+  tab = open_tab("/")
+  expect tab.texts(role(:status)) == ["Red to shoot. Pull a puck back, and let go."]
+  strike(tab, 2, 0, 20)
+  expect tab.texts(role(:status)) == ["Red shoots…"]
+  wait(4s)
+  expect tab.texts(css(".up strong")) == ["Gold"]
+  strike(tab, 3, 180, 30)
+  wait(4s)
+  expect tab.texts(css("ol li > *"))
+    == ["2. Gold", "1 tile crumbled.", "Red lost 1 puck.", "1. Red", "4 tiles crumbled."]
+  expect tab.is_visible(role(:img, "Red has 3 pucks"))
+    and tab.is_visible(role(:img, "Gold has 4 pucks"))
+  expect tab.count(css("[data-team=red] > .pips .lost")) == 1 and tab.count(css(".pips i")) == 8
+}
+
+test "the last player with a puck wins, and the other starts the rematch" {
+  tab = open_tab("/")
+  tab.set_frame_rate(10)
+  for (red, gold) in [(45, 225), (18, 198), (342, 162)] {
+    strike(tab, 1, red, 50)
+    wait(4s)
+    strike(tab, 1, gold, 50)
+    wait(4s)
+  }
+
+  expect not tab.is_visible("Gold wins")
+  strike(tab, 1, 315, 50)
+  wait(4s)
+  expect tab.is_visible("Gold wins") and tab.is_disabled("Shoot")
+  expect tab.texts(css(".ending p"))
+    == ["After 7 shots, the hole has grown from 1 tile to {121 - tab.count(css(".tile"))}."]
+
+  tab.click("Play again")
+  expect tab.count(css(".tile")) == 120 and tab.count(css(".puck")) == 8
+  expect tab.texts(css(".up strong")) == ["Gold"] and tab.count(css("ol li")) == 0
 }
