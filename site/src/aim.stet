@@ -25,13 +25,15 @@ pub live shot: Shot? = if session.is_players_turn {
   none
 }
 
-pub live puck = @own_pucks.first_where(own => own.id == @shot?.puck)
+// The board shows the computer's aim in the same way as a player's.
+pub live shown = @shot else session.computers_shot
+pub live puck = @own_pucks.first_where(own => own.id == @shown?.puck)
 
 // A slack pull has no forecast, since letting go of it does nothing.
 pub live forecast: Forecast? = if @pull is some(pull) and pull.shot() is none {
   none
 } else {
-  @shot.map(shot => Forecast(session.game, shot))
+  @shown.map(shot => Forecast(session.game, shot))
 }
 
 fn toward_rival(puck: Puck, game: Game) -> Shot {
@@ -70,7 +72,7 @@ pub fn reset() {
 }
 
 pub fn grab(pointer: Int, place: Vector) {
-  if @pull is not none { return }
+  if @pull is not none or not session.is_players_turn { return }
   nearest = @own_pucks.min_by(own => (own.position - place).length()) else return
   if (nearest.position - place).length() < reach { pick(nearest) }
   @pull = @puck.map(picked => Pull(pointer, picked, place))

@@ -3,6 +3,7 @@ import ./ending { Ending }
 import ./panel/controls { Controls }
 import ./panel/history { History }
 import ./panel/scoreboard { Scoreboard }
+import ./panel/toolbar { Toolbar }
 import ./session
 
 view Page() {
@@ -15,5 +16,6 @@ view Page() {
     </div>
     <Controls/>
     <History/>
+    <Toolbar/>
   </main>
 }

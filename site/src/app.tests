@@ -1,5 +1,5 @@
 import test_tabs { css, open_tab, role, wait }
-import ./helpers { line_up, place_of, row, strike }
+import ./helpers { line_up, open_game, place_of, row, strike }
 
 with test_tabs
 
@@ -13,7 +13,7 @@ test "the page opens on a floor with one hole, and four pucks each" {
 }
 
 test "a shot takes one from each tile that it crosses" {
-  tab = open_tab("/")
+  tab = open_game()
   expect row(tab, 8) == "43332223334"
   strike(tab, 1, 270, 10)
   wait(2s)
@@ -22,7 +22,7 @@ test "a shot takes one from each tile that it crosses" {
 }
 
 test "the rim stands while the puck slides, and then the crack runs back along its track" {
-  tab = open_tab("/")
+  tab = open_game()
   strike(tab, 2, 0, 20)
   wait(1s)
   expect row(tab, 5) == "32221.22223" and row(tab, 8) == "43331223334"
@@ -33,7 +33,7 @@ test "the rim stands while the puck slides, and then the crack runs back along i
 }
 
 test "a puck that slides into the hole is lost" {
-  tab = open_tab("/")
+  tab = open_game()
   strike(tab, 1, 45, 60)
   wait(600ms)
   expect tab.count(css(".sinking")) == 1
@@ -42,7 +42,7 @@ test "a puck that slides into the hole is lost" {
 }
 
 test "the guide marks the tiles that a shot would cross, and those that would fall" {
-  tab = open_tab("/")
+  tab = open_game()
   line_up(tab, 2, 0, 10)
   expect tab.count(css(".crossed")) == 2 and tab.count(css(".doomed")) == 0
   expect tab.attribute(css(".track"), "points") == "270.0 510.0 270.0 389.3"
@@ -59,7 +59,7 @@ test "the guide marks the tiles that a shot would cross, and those that would fa
 }
 
 test "the score, the status and the list of shots follow the game" {
-  tab = open_tab("/")
+  tab = open_game()
   expect tab.texts(role(:status)) == ["Red to shoot. Pull a puck back, and let go."]
   strike(tab, 2, 0, 20)
   expect tab.texts(role(:status)) == ["Red shoots…"]
@@ -75,7 +75,7 @@ test "the score, the status and the list of shots follow the game" {
 }
 
 test "the last player with a puck wins, and the other starts the rematch" {
-  tab = open_tab("/")
+  tab = open_game()
   tab.set_frame_rate(10)
   for (red, gold) in [(45, 225), (18, 198), (342, 162)] {
     strike(tab, 1, red, 50)

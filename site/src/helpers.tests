@@ -1,5 +1,15 @@
-// Ways for page tests to read the floor.
-import test_tabs { BrowserTab, css }
+// Ways for page tests to start a game, take a shot and read the floor.
+import test_tabs { BrowserTab, css, open_tab }
+
+pub fn open_game(rival: Str = "A friend", floor: Str = "The Well") -> BrowserTab {
+  tab = open_tab("/")
+  start_game(tab, rival: rival, floor: floor)
+  tab
+}
+
+pub fn start_game(tab: BrowserTab, rival: Str = "A friend", floor: Str = "The Well") {
+  for button in ["New game", rival, floor, "Start"] { tab.click(button) }
+}
 
 // What one row of the floor shows, with a dot for each gap.
 pub fn row(tab: BrowserTab, number: Int) -> Text {

@@ -1,10 +1,10 @@
-import test_tabs { css, open_tab, wait }
-import ./helpers { place_of }
+import test_tabs { css, wait }
+import ./helpers { open_game, place_of }
 
 with test_tabs
 
 test "a whole turn can be played by keyboard" {
-  tab = open_tab("/")
+  tab = open_game()
   for key in ["n", "shift+left", "left", "up"] { tab.press(key) }
   expect tab.texts(css(".figure")) == ["349°", "25%"]
   for key in ["shift+right", "right", "down", "space"] { tab.press(key) }
@@ -13,7 +13,7 @@ test "a whole turn can be played by keyboard" {
 }
 
 test "the power stops at its ends, and the pucks go round" {
-  tab = open_tab("/")
+  tab = open_game()
   for _ in 0..4 { tab.press("n") }
   expect tab.attribute("Puck 1", "aria-pressed") == "true"
   for _ in 0..5 { tab.press("down") }
@@ -23,7 +23,7 @@ test "the power stops at its ends, and the pucks go round" {
 }
 
 test "a held arrow goes on turning, but a held Space shoots only once" {
-  tab = open_tab("/")
+  tab = open_game()
   tab.key_down("right")
   tab.key_repeat("right")
   tab.key_up("right")

@@ -1,5 +1,5 @@
-import test_tabs { BrowserTab, becomes_true, css, open_blank_tab, open_tab, wait }
-import ./helpers { place_of, row }
+import test_tabs { BrowserTab, becomes_true, css, open_blank_tab, wait }
+import ./helpers { open_game, place_of, row }
 
 const board = css("#board")
 
@@ -19,7 +19,7 @@ fn expect_no_shot(tab: BrowserTab) {
 }
 
 test "pulling a puck back and letting go shoots it the other way" with test_tabs {
-  tab = open_tab("/")
+  tab = open_game()
   pull_back(tab)
   expect tab.texts(css(".figure")) == ["0°", "20%"] and tab.texts(css(".sling")) == ["20"]
   tab.pointer_up()
@@ -28,7 +28,7 @@ test "pulling a puck back and letting go shoots it the other way" with test_tabs
 }
 
 test "a pull from the open floor aims the puck that's picked, up to full power" with test_tabs {
-  tab = open_tab("/")
+  tab = open_game()
   point(tab, 8.5, 8.5)
   tab.pointer_down()
   tab.pointer_up()
@@ -40,7 +40,7 @@ test "a pull from the open floor aims the puck that's picked, up to full power" 
 }
 
 test "sliding back to the puck calls the shot off" with test_tabs {
-  tab = open_tab("/")
+  tab = open_game()
   pull_back(tab)
   expect tab.count(css(".guide")) == 1
   point(tab, 4.5, 8.7)
@@ -50,7 +50,7 @@ test "sliding back to the puck calls the shot off" with test_tabs {
 }
 
 test "Escape calls the shot off" with test_tabs {
-  tab = open_tab("/")
+  tab = open_game()
   pull_back(tab)
   tab.press("escape")
   tab.pointer_up()
@@ -58,7 +58,7 @@ test "Escape calls the shot off" with test_tabs {
 }
 
 test "a pull that begins while pucks are moving does nothing" with test_tabs {
-  tab = open_tab("/")
+  tab = open_game()
   tab.click("Shoot")
   pull_back(tab)
   wait(4s)

@@ -1,16 +1,25 @@
 // The game that's being played.
 import ./aim
 import ./playback
+import ./rules/computer { Search }
 import ./rules/round { Round, Setup }
 import ./rules/slide { Shot }
 import ./scene { Scene }
 
+const shots_tried_a_frame = 12
+const time_to_take_aim = 1100ms
+
 // While a shot plays out, this is still the round as it was before it.
 pub var round = Round(Setup {})
 
+// The shot that the computer has settled on, which it shows for a moment before taking it.
+pub var computers_shot: Shot? = none
+
 pub live game = @round.game
 pub live scene = playback.scene else Scene.at_rest(@game)
-pub live is_players_turn = not shoot.running and @game.outcome() is none
+pub live is_under_way = @game.outcome() is none and (shoot.running or not @round.reports.is_empty())
+pub live is_computers_turn = not shoot.running and @round.computer_to_play() is not none
+pub live is_players_turn = not shoot.running and not @is_computers_turn and @game.outcome() is none
 
 pub action shoot(shot: Shot) {
   skip if running
@@ -21,10 +30,26 @@ pub action shoot(shot: Shot) {
   @round = next
 }
 
+task take_computers_turn {
+  run while @is_computers_turn
+  restart on @round
+
+  var search = Search(@game, @round.computer_to_play() else return, Random.below(1_000_000))
+  while not search.is_done() {
+    _ = await Window.next_frame()
+    search.consider(shots_tried_a_frame)
+  }
+
+  @computers_shot = search.choice()
+  await sleep(time_to_take_aim)
+  shoot(@computers_shot.take() else return)
+}
+
 pub fn start(setup: Setup) {
   shoot.stop()
   playback.clear()
   aim.reset()
+  @computers_shot = none
   @round = Round(setup)
   Window.focus("board")
 }

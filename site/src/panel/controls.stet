@@ -3,8 +3,8 @@ import ../aim
 import ../rules/slide { full_power, least_power }
 
 pub view Controls() {
-  live heading: Int = aim.shot?.heading else 0
-  live power: Int = aim.shot?.power else least_power
+  live heading: Int = aim.shown?.heading else 0
+  live power: Int = aim.shown?.power else least_power
 
   <fieldset class="controls" aria-label="Aim" disabled={aim.shot is none}>
     <span>"Puck"</span>
@@ -12,7 +12,7 @@ pub view Controls() {
       for i, puck in aim.own_pucks {
         <button
           aria-label="Puck {i + 1}"
-          aria-pressed={aim.shot?.puck == puck.id}
+          aria-pressed={aim.shown?.puck == puck.id}
           on.click={aim.pick(puck)}
         >
           "{i + 1}"

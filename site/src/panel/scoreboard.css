@@ -12,6 +12,7 @@
 
 .player.up { border-color: var(--team); box-shadow: 0 0 1.5rem -0.5rem var(--team) }
 strong { color: var(--team); font-size: 1.05rem }
+small { margin-inline-start: 0.45rem; color: var(--muted-foreground) }
 
 .pips { display: flex; gap: 0.35rem }
 

@@ -15,15 +15,22 @@ view Player(team: Team) {
   is_up = session.game.turn == team and session.game.outcome() is none
 
   <div class="player" class.up={is_up} data-team={team.name}>
-    <strong>{team.label}</strong>
+    <div><strong>{team.label}</strong> <small>{role(team)}</small></div>
     <span class="pips" role="img" aria-label="{team.label} has {count.with_noun("puck", "pucks")}">
       for i in 0..count + lost { <i class.lost={i >= count}></i> }
     </span>
   </div>
 }
 
+fn role(team: Team) -> Str {
+  level = session.round.setup.computer
+    else return if team == :red { "Player 1" } else { "Player 2" }
+  if team == :red { "You" } else { level.label }
+}
+
 fn status() -> Text {
   if session.game.outcome() is not none { return "The game is over." }
+  if session.is_computers_turn { return "The computer is taking aim…" }
   if not session.is_players_turn { return "{session.game.turn.label} shoots…" }
   "{session.game.turn.label} to shoot. Pull a puck back, and let go."
 }

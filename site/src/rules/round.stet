@@ -1,10 +1,12 @@
 // One game from its start, with a report of each shot.
 import ./arena { Arena }
+import ./computer { Level }
 import ./game { Game }
 import ./puck { Team }
 import ./slide { Shot }
 
-pub data Setup { arena: Arena = :well, first: Team = :red }
+// The computer, if there is one, plays Gold.
+pub data Setup { arena: Arena = :well, computer: Level? = :gentle, first: Team = :red }
 
 // The players take it in turns to go first.
 pub fn Setup.rematch(self) -> Setup { Setup { ..self, first: @first.rival() } }
@@ -31,6 +33,11 @@ pub type Round {
 
 pub fn Round.new(setup: Setup) -> Round {
   Round { setup, game: setup.arena.opening(setup.first), reports: [] }
+}
+
+// The level that's to take the next shot, if that's the computer's to take.
+pub fn Round.computer_to_play(self) -> Level? {
+  if @game.turn == :gold and @game.outcome() is none { @setup.computer } else { none }
 }
 
 // This is none if the shot isn't allowed.

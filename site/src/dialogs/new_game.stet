@@ -1,0 +1,66 @@
+import widgets/dialog { Dialog }
+import ../rules/arena { Arena }
+import ../rules/computer { Level }
+import ../rules/round { Setup }
+import ../session
+import ./thumbnail { Thumbnail }
+
+pub view NewGame(on.close) {
+  var setup = Setup { ..session.round.setup, first: :red }
+
+  <Dialog class="new-game" aria-label="New game" on.close={on.close()}>
+    <h2>"New game"</h2>
+    <h3>"Red plays against"</h3>
+    <div class="rivals" role="group" aria-label="Rival">
+      for level in Level.all {
+        <button
+          class="choice"
+          aria-label={level.label}
+          aria-pressed={@setup.computer == level}
+          on.click={@setup.computer = level}
+        >
+          <b>{level.label}</b>
+          <small>"Computer"</small>
+        </button>
+      }
+      <button
+        class="choice"
+        aria-label="A friend"
+        aria-pressed={@setup.computer is none}
+        on.click={@setup.computer = none}
+      >
+        <b>"A friend"</b>
+        <small>"On this screen"</small>
+      </button>
+    </div>
+    <h3>"On the floor"</h3>
+    <div class="arenas" role="group" aria-label="Floor">
+      for arena in Arena.all {
+        <button
+          class="choice"
+          aria-label={arena.label}
+          aria-pressed={@setup.arena == arena}
+          on.click={@setup.arena = arena}
+        >
+          <Thumbnail game={arena.opening(:red)}/>
+          <b>{arena.label}</b>
+          <small>{arena.blurb}</small>
+        </button>
+      }
+    </div>
+    <footer>
+      if session.is_under_way { <small>"This ends the game that you're playing."</small> }
+      <button on.click={on.close()}>"Cancel"</button>
+      <button
+        class="primary"
+        autofocus
+        on.click={
+          on.close()
+          session.start(@setup)
+        }
+      >
+        "Start"
+      </button>
+    </footer>
+  </Dialog>
+}

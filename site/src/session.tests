@@ -1,0 +1,69 @@
+import test_tabs { becomes_true, css, open_tab, role, wait }
+import ./helpers { open_game, row, start_game, strike }
+
+with test_tabs
+
+test "the computer shows its aim, and answers with one shot" {
+  tab = open_tab("/")
+  expect tab.texts(css(".player small")) == ["You", "Gentle"]
+  strike(tab, 1, 270, 10)
+  expect becomes_true(5s, () => tab.is_visible("The computer is taking aim…"))
+  wait(500ms)
+  expect tab.count(css(".guide")) == 1 and tab.is_disabled("Shoot")
+  wait(20s)
+  expect tab.texts(css("ol b")) == ["2. Gold", "1. Red"] and tab.is_enabled("Shoot")
+}
+
+test "a player can't move the computer's pucks" {
+  tab = open_tab("/")
+  strike(tab, 1, 270, 10)
+  expect becomes_true(5s, () => tab.is_visible("The computer is taking aim…"))
+  wait(200ms)
+  tab.point_at(css("#board"), 270.0, 150.0)
+  tab.pointer_down()
+  tab.point_at(css("#board"), 270.0, 20.0)
+  expect tab.count(css(".sling")) == 0
+  tab.pointer_up()
+  tab.press_in(css("#board"), "space")
+  expect tab.is_visible("The computer is taking aim…")
+}
+
+test "a new game stops whatever the last one was doing" {
+  tab = open_tab("/")
+  strike(tab, 2, 0, 20)
+  wait(each(300ms, 1500ms, 2800ms, 4s))
+  start_game(tab, rival: "Sharp", floor: "Flagstones")
+  wait(10s)
+  expect row(tab, 5) == "53222.22235" and tab.count(css(".tile")) == 120
+  expect tab.count(css("ol li")) == 0 and tab.is_enabled("Shoot")
+  expect tab.texts(css(".player small")) == ["You", "Sharp"] and tab.is_focused(css("#board"))
+}
+
+test "the dialog warns of a game under way, and Cancel leaves it alone" {
+  tab = open_game()
+  tab.click("New game")
+  expect not tab.is_visible("This ends the game that you're playing.")
+  tab.click("Cancel")
+  strike(tab, 1, 270, 10)
+  wait(2s)
+  tab.click("New game")
+  expect tab.is_visible("This ends the game that you're playing.")
+  tab.click("Lace")
+  tab.click("Cancel")
+  expect row(tab, 8) == "42232223334" and tab.count(role(:dialog)) == 0
+}
+
+test "the computer plays a game to its end, and opens the rematch" {
+  set_time_limit(120s)
+  tab = open_game(rival: "Sharp", floor: "Rafts")
+  tab.set_frame_rate(4)
+  for _ in 0..60 {
+    if tab.is_visible("Play again") { break }
+    tab.type("Power", "100")
+    tab.click("Shoot")
+    expect becomes_true(30s, () => tab.is_enabled("Shoot") or tab.is_visible("Play again"))
+  }
+
+  tab.click("Play again")
+  expect becomes_true(30s, () => tab.texts(css("ol b")) == ["1. Gold"])
+}
