@@ -12,7 +12,7 @@ view Page() {
     <Scoreboard/>
     <div class="stage">
       <Board/>
-      if session.game.outcome() is some(outcome) { <Ending outcome={outcome}/> }
+      if session.round.is_over() { <Ending/> }
     </div>
     <Controls/>
     <History/>

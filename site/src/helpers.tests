@@ -43,3 +43,10 @@ pub fn line_up(tab: BrowserTab, puck: Int, heading: Int, power: Int) {
   tab.type("Direction", "{heading}")
   tab.type("Power", "{power}")
 }
+
+pub fn open_trick(name: Str) -> BrowserTab {
+  tab = open_tab("/")
+  tab.click("Trick shots")
+  tab.click(css("dialog b", text: name))
+  tab
+}

@@ -2,7 +2,7 @@
 import ./aim
 import ./playback
 import ./rules/computer { Search }
-import ./rules/round { Round, Setup }
+import ./rules/round { Duel, Round, Setup }
 import ./rules/slide { Shot }
 import ./scene { Scene }
 
@@ -10,16 +10,19 @@ const shots_tried_a_frame = 12
 const time_to_take_aim = 1100ms
 
 // While a shot plays out, this is still the round as it was before it.
-pub var round = Round(Setup {})
+pub var round = Round(:duel(Duel {}))
+
+// The choices that the next new game starts from.
+pub var last_duel = Duel {}
 
 // The shot that the computer has settled on, which it shows for a moment before taking it.
 pub var computers_shot: Shot? = none
 
 pub live game = @round.game
 pub live scene = playback.scene else Scene.at_rest(@game)
-pub live is_under_way = @game.outcome() is none and (shoot.running or not @round.reports.is_empty())
+pub live is_under_way = not @round.is_over() and (shoot.running or not @round.reports.is_empty())
 pub live is_computers_turn = not shoot.running and @round.computer_to_play() is not none
-pub live is_players_turn = not shoot.running and not @is_computers_turn and @game.outcome() is none
+pub live is_players_turn = not shoot.running and not @is_computers_turn and not @round.is_over()
 
 pub action shoot(shot: Shot) {
   skip if running
@@ -51,5 +54,8 @@ pub fn start(setup: Setup) {
   aim.reset()
   @computers_shot = none
   @round = Round(setup)
+  if setup is :duel(duel) { @last_duel = Duel { ..duel, first: :red } }
   Window.focus("board")
 }
+
+pub fn play_again() { start(@round.setup.rematch()) }

@@ -1,14 +1,13 @@
 import widgets/dialog { Dialog }
 import ../rules/arena { Arena }
 import ../rules/computer { Level }
-import ../rules/round { Setup }
 import ../session
 import ./thumbnail { Thumbnail }
 
 pub view NewGame(on.close) {
-  var setup = Setup { ..session.round.setup, first: :red }
+  var duel = session.last_duel
 
-  <Dialog class="new-game" aria-label="New game" on.close={on.close()}>
+  <Dialog aria-label="New game" on.close={on.close()}>
     <h2>"New game"</h2>
     <h3>"Red plays against"</h3>
     <div class="rivals" role="group" aria-label="Rival">
@@ -16,8 +15,8 @@ pub view NewGame(on.close) {
         <button
           class="choice"
           aria-label={level.label}
-          aria-pressed={@setup.computer == level}
-          on.click={@setup.computer = level}
+          aria-pressed={@duel.computer == level}
+          on.click={@duel.computer = level}
         >
           <b>{level.label}</b>
           <small>"Computer"</small>
@@ -26,8 +25,8 @@ pub view NewGame(on.close) {
       <button
         class="choice"
         aria-label="A friend"
-        aria-pressed={@setup.computer is none}
-        on.click={@setup.computer = none}
+        aria-pressed={@duel.computer is none}
+        on.click={@duel.computer = none}
       >
         <b>"A friend"</b>
         <small>"On this screen"</small>
@@ -39,8 +38,8 @@ pub view NewGame(on.close) {
         <button
           class="choice"
           aria-label={arena.label}
-          aria-pressed={@setup.arena == arena}
-          on.click={@setup.arena = arena}
+          aria-pressed={@duel.arena == arena}
+          on.click={@duel.arena = arena}
         >
           <Thumbnail game={arena.opening(:red)}/>
           <b>{arena.label}</b>
@@ -56,7 +55,7 @@ pub view NewGame(on.close) {
         autofocus
         on.click={
           on.close()
-          session.start(@setup)
+          session.start(:duel(@duel))
         }
       >
         "Start"

@@ -12,7 +12,7 @@ pub view Scoreboard() {
 view Player(team: Team) {
   count = session.game.count(team)
   lost = session.round.reports.sum(report => report.lost_by(team))
-  is_up = session.game.turn == team and session.game.outcome() is none
+  is_up = session.game.turn == team and not session.round.is_over()
 
   <div class="player" class.up={is_up} data-team={team.name}>
     <div><strong>{team.label}</strong> <small>{role(team)}</small></div>
@@ -23,14 +23,15 @@ view Player(team: Team) {
 }
 
 fn role(team: Team) -> Str {
-  level = session.round.setup.computer
-    else return if team == :red { "Player 1" } else { "Player 2" }
+  :duel(duel) = session.round.setup else return if team == :red { "You" } else { "Target" }
+  level = duel.computer else return if team == :red { "Player 1" } else { "Player 2" }
   if team == :red { "You" } else { level.label }
 }
 
 fn status() -> Text {
-  if session.game.outcome() is not none { return "The game is over." }
+  if session.round.is_over() { return "The game is over." }
   if session.is_computers_turn { return "The computer is taking aim…" }
   if not session.is_players_turn { return "{session.game.turn.label} shoots…" }
+  if session.round.setup is :trick(trick) { return "{trick.label}: {trick.hint}" }
   "{session.game.turn.label} to shoot. Pull a puck back, and let go."
 }

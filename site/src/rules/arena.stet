@@ -2,7 +2,7 @@
 import ./floor { Floor }
 import ./game { Game }
 import ./grid { Cell, cell_at, cell_count }
-import ./puck { Puck, Team, center_of }
+import ./puck { Team, set_out }
 
 pub table Arena | label: Str   | blurb: Str {
   well          | "The Well"   | "Thin in the middle, and thinner with every shot."
@@ -13,15 +13,7 @@ pub table Arena | label: Str   | blurb: Str {
 
 // Each floor looks the same from both ends, so Gold's pucks are Red's turned halfway round.
 pub fn Arena.opening(self, first: Team) -> Game {
-  var pucks = List<Puck>()
-  for cell in @red_cells() {
-    pucks.push(Puck { id: pucks.size, team: :red, position: center_of(cell) })
-  }
-
-  for cell in @red_cells() {
-    pucks.push(Puck { id: pucks.size, team: :gold, position: center_of(cell_count - 1 - cell) })
-  }
-
+  pucks = set_out(@red_cells(), @red_cells().map(cell => cell_count - 1 - cell))
   Game(Floor.drawn(@picture()), pucks, first)
 }
 

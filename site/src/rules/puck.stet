@@ -24,3 +24,17 @@ pub fn cell_under(point: Vector) -> Cell {
 pub fn center_of(cell: Cell) -> Vector {
   Vector { x: F64(column_of(cell)) + 0.5, y: F64(row_of(cell)) + 0.5 }
 }
+
+// Puts a puck in the middle of each of these cells.
+pub fn set_out(red: [Cell], gold: [Cell]) -> List<Puck> {
+  var pucks = List<Puck>()
+  for id, cell in red + gold {
+    pucks.push(Puck {
+      id,
+      team: if id < red.size { :red } else { :gold },
+      position: center_of(cell),
+    })
+  }
+
+  pucks
+}

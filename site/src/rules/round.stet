@@ -4,12 +4,20 @@ import ./computer { Level }
 import ./game { Game }
 import ./puck { Team }
 import ./slide { Shot }
+import ./trick { Trick }
 
 // The computer, if there is one, plays Gold.
-pub data Setup { arena: Arena = :well, computer: Level? = :gentle, first: Team = :red }
+pub data Duel { arena: Arena = :well, computer: Level? = :gentle, first: Team = :red }
 
-// The players take it in turns to go first.
-pub fn Setup.rematch(self) -> Setup { Setup { ..self, first: @first.rival() } }
+pub type Setup = duel(Duel) | trick(Trick)
+
+// In a duel, the players take it in turns to go first.
+pub fn Setup.rematch(self) -> Setup {
+  match self {
+    :duel(duel) => :duel(Duel { ..duel, first: duel.first.rival() })
+    :trick(_) => self
+  }
+}
 
 // What a shot brought down: the tiles that crumbled, those that dropped as islands, and pucks.
 pub data Report {
@@ -32,16 +40,40 @@ pub type Round {
 }
 
 pub fn Round.new(setup: Setup) -> Round {
-  Round { setup, game: setup.arena.opening(setup.first), reports: [] }
+  game = match setup {
+    :duel(duel) => duel.arena.opening(duel.first)
+    :trick(trick) => trick.opening()
+  }
+
+  Round { setup, game, reports: [] }
+}
+
+// A trick is over after its one shot, whether or not that won.
+pub fn Round.is_over(self) -> Bool {
+  @game.outcome() is not none or (@setup is :trick(_) and not @reports.is_empty())
+}
+
+pub fn Round.solved_trick(self) -> Trick? {
+  if @setup is :trick(trick) and @game.outcome() == :won(:red) { trick } else { none }
 }
 
 // The level that's to take the next shot, if that's the computer's to take.
 pub fn Round.computer_to_play(self) -> Level? {
-  if @game.turn == :gold and @game.outcome() is none { @setup.computer } else { none }
+  if @setup is :duel(duel) and @game.turn == :gold and not @is_over() {
+    duel.computer
+  } else {
+    none
+  }
 }
 
 // This is none if the shot isn't allowed.
 pub fn Round.after(self, shot: Shot) -> Round? {
+  claim if @is_over() { result is none }
+  claim if result is some(round) {
+    round.game.turn != @game.turn and round.reports.size == @reports.size + 1
+  }
+
+  if @is_over() { return none }
   next = try @game.after(shot)
   falls = @game.slide(shot).finished().worn_floor().falls()
   report = Report {

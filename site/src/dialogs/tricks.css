@@ -1,0 +1,6 @@
+.tricks { display: grid; grid-template-columns: repeat(3, 1fr); gap: 0.6rem }
+p { margin: 0.3rem 0 1rem }
+
+@media (max-width: 36rem) {
+  .tricks { grid-template-columns: 1fr 1fr }
+}

@@ -1,0 +1,50 @@
+import test_tabs { css, role, wait }
+import ./helpers { open_trick, row, strike }
+
+with test_tabs
+
+test "cutting the neck drops the whole island at once, with the pucks on it" {
+  tab = open_trick("The Neck")
+  expect tab.texts(role(:status)) == ["The Neck: One tile holds up that whole island."]
+  strike(tab, 1, 90, 30)
+  wait(1s)
+  expect row(tab, 7) == "54444145555" and row(tab, 3) == "5.6666666.5"
+  wait(1s)
+  expect row(tab, 7) == "54444.45555" and row(tab, 3) == "5.........5"
+  expect tab.count(css(".island .tile")) == 19
+  expect tab.texts(css(".island .puck")) == ["6", "6", "6"]
+  wait(2s)
+  expect tab.texts(css("ol li > *"))
+    == ["1. Red", "1 tile crumbled, cutting off 19 more.", "Gold lost 3 pucks."]
+  expect tab.is_visible("Solved!") and tab.is_focused("Next trick")
+  tab.click("Next trick")
+  expect tab.has_text(role(:status), "Getaway")
+}
+
+test "a trick allows one shot, and can be tried again" {
+  tab = open_trick("The Neck")
+  strike(tab, 1, 90, 10)
+  wait(10s)
+  expect tab.is_visible("Gold still has 3 pucks standing.") and tab.is_disabled("Shoot")
+  tab.click("Try again")
+  expect row(tab, 7) == "55555255555"
+  strike(tab, 1, 45, 30)
+  wait(4s)
+  expect tab.is_visible("Your own puck went down.") and not tab.is_visible("Next trick")
+}
+
+test "losing the last pucks of both sides in one shot is a draw" {
+  tab = open_trick("Getaway")
+  strike(tab, 1, 210, 90)
+  wait(6s)
+  expect tab.is_visible("You went down with Gold, and that's only a draw.")
+  expect tab.count(css(".puck")) == 0
+}
+
+test "the last trick leads on to a game" {
+  tab = open_trick("Borrowed Puck")
+  strike(tab, 1, 38, 60)
+  wait(6s)
+  tab.click("Play a game")
+  expect tab.count(css(".puck")) == 8
+}
