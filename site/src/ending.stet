@@ -2,6 +2,7 @@
 import ./rules/game { Outcome }
 import ./rules/grid { cell_count }
 import ./rules/trick { Trick }
+import ./saves
 import ./session
 
 pub view Ending() {
@@ -42,7 +43,7 @@ view TrickEnding(trick: Trick, outcome: Outcome?) {
     if is_solved and trick.next() is some(next) {
       <button class="primary" autofocus on.click={session.start(:trick(next))}>"Next trick"</button>
     } else if is_solved {
-      <button class="primary" autofocus on.click={session.start(:duel(session.last_duel))}>
+      <button class="primary" autofocus on.click={session.start(:duel(saves.last_duel))}>
         "Play a game"
       </button>
     }

@@ -2,18 +2,16 @@
 import ./aim
 import ./playback
 import ./rules/computer { Search }
-import ./rules/round { Duel, Round, Setup }
+import ./rules/round { Round, Setup }
 import ./rules/slide { Shot }
+import ./saves
 import ./scene { Scene }
 
 const shots_tried_a_frame = 12
 const time_to_take_aim = 1100ms
 
 // While a shot plays out, this is still the round as it was before it.
-pub var round = Round(:duel(Duel {}))
-
-// The choices that the next new game starts from.
-pub var last_duel = Duel {}
+pub var round = saves.round()
 
 // The shot that the computer has settled on, which it shows for a moment before taking it.
 pub var computers_shot: Shot? = none
@@ -28,6 +26,9 @@ pub action shoot(shot: Shot) {
   skip if running
 
   next = @round.after(shot) else return
+
+  // Saving first means that a reload can't take back a shot that's going badly.
+  saves.keep(next)
   await playback.play(@game.slide(shot))
   playback.clear()
   @round = next
@@ -54,7 +55,7 @@ pub fn start(setup: Setup) {
   aim.reset()
   @computers_shot = none
   @round = Round(setup)
-  if setup is :duel(duel) { @last_duel = Duel { ..duel, first: :red } }
+  saves.keep(@round)
   Window.focus("board")
 }
 

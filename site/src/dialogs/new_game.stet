@@ -1,11 +1,12 @@
 import widgets/dialog { Dialog }
 import ../rules/arena { Arena }
 import ../rules/computer { Level }
+import ../saves
 import ../session
 import ./thumbnail { Thumbnail }
 
 pub view NewGame(on.close) {
-  var duel = session.last_duel
+  var duel = saves.last_duel
 
   <Dialog aria-label="New game" on.close={on.close()}>
     <h2>"New game"</h2>

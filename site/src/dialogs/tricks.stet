@@ -1,5 +1,6 @@
 import widgets/dialog { Dialog }
 import ../rules/trick { Trick }
+import ../saves
 import ../session
 import ./thumbnail { Thumbnail }
 
@@ -18,6 +19,9 @@ pub view Tricks(on.close) {
         >
           <Thumbnail game={trick.opening()}/>
           <b>{trick.label}</b>
+          <small class.solved={saves.solved.has(trick)}>
+            if saves.solved.has(trick) { "✓ Solved" } else { "Not solved yet" }
+          </small>
         </button>
       }
     </div>

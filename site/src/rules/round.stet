@@ -1,4 +1,5 @@
 // One game from its start, with a report of each shot.
+import json { Json }
 import ./arena { Arena }
 import ./computer { Level }
 import ./game { Game }
@@ -8,8 +9,10 @@ import ./trick { Trick }
 
 // The computer, if there is one, plays Gold.
 pub data Duel { arena: Arena = :well, computer: Level? = :gentle, first: Team = :red }
+Duel is Json
 
 pub type Setup = duel(Duel) | trick(Trick)
+Setup is Json
 
 // In a duel, the players take it in turns to go first.
 pub fn Setup.rematch(self) -> Setup {
@@ -46,6 +49,13 @@ pub fn Round.new(setup: Setup) -> Round {
   }
 
   Round { setup, game, reports: [] }
+}
+
+// The round after as many of these shots as are allowed.
+pub fn Round.replayed(setup: Setup, shots: [Shot]) -> Round {
+  var round = Round(setup)
+  for shot in shots { round = round.after(shot) else break }
+  round
 }
 
 // A trick is over after its one shot, whether or not that won.

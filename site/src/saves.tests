@@ -1,0 +1,68 @@
+import test_tabs { becomes_true, css, open_tab, wait }
+import ./helpers { open_game, open_trick, place_of, row, strike }
+
+with test_tabs
+
+const slot = "the-hole-keeps-growing"
+
+test "a reload keeps the game, and can't take back a shot that's under way" {
+  tab = open_game()
+  strike(tab, 2, 0, 20)
+  wait(300ms)
+  tab.reload()
+  expect row(tab, 5) == "3222..22223" and place_of(tab, 1) == (4, 4)
+  expect tab.texts(css(".up strong")) == ["Gold"] and tab.is_visible("4 tiles crumbled.")
+}
+
+test "the computer takes its turn after a reload" {
+  tab = open_tab("/")
+  strike(tab, 1, 270, 10)
+  tab.reload()
+  expect becomes_true(20s, () => tab.texts(css("ol b")) == ["2. Gold", "1. Red"])
+}
+
+test "solved tricks, and the choices for a game, are remembered" {
+  _ = open_game(rival: "Sharp", floor: "Lace")
+  tab = open_trick("The Neck")
+  strike(tab, 1, 90, 30)
+  wait(5s)
+  tab.click("Next trick")
+  strike(tab, 1, 0, 5)
+  wait(5s)
+  tab.reload()
+  tab.click("Trick shots")
+  expect tab.texts(css(".choice:has(.solved) b")) == ["The Neck"]
+  tab.click("Close")
+  tab.click("New game")
+  expect tab.texts(css(".choice[aria-pressed=true] b")) == ["Sharp", "Lace"]
+}
+
+test "two tabs each play their own game" {
+  (first, second) = (open_game(), open_game(floor: "Flagstones"))
+  strike(first, 2, 0, 20)
+  strike(second, 1, 270, 10)
+  wait(4s)
+  expect row(first, 8) == "4333.223334" and row(second, 8) == "53344344445"
+  first.reload()
+  expect row(first, 8) == "53344344445"
+}
+
+test "a damaged save, or one with a shot out of turn, opens a fresh floor" {
+  tab = open_tab("/")
+  text = each(
+    "\{oops",
+    `{"shots":[{"puck":4,"heading":0,"power":50}]}`,
+    `{"shots":[{"puck":0,"heading":0,"power":5000}]}`,
+  )
+  tab.store(:local, slot, text)
+  tab.reload()
+  expect tab.count(css(".tile")) == 120 and tab.count(css("ol li")) == 0 and tab.is_enabled("Shoot")
+}
+
+test "the game goes on when nothing can be saved" {
+  tab = open_game()
+  tab.set_storage_full(true)
+  strike(tab, 2, 0, 20)
+  wait(4s)
+  expect row(tab, 5) == "3222..22223"
+}
