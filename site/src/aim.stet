@@ -6,6 +6,7 @@ import ./rules/puck { Puck }
 import ./rules/slide { Shot, full_power, least_power }
 import ./rules/vector { Vector }
 import ./session
+import ./sound
 
 const first_power = 20
 
@@ -62,6 +63,7 @@ pub fn set_power(power: Int) {
 }
 
 pub fn shoot() {
+  sound.wake()
   session.shoot(@shot else return)
   reset()
 }

@@ -1,8 +1,15 @@
 // Ways for page tests to start a game, take a shot and read the floor.
 import test_tabs { BrowserTab, css, open_tab }
 
-pub fn open_game(rival: Str = "A friend", floor: Str = "The Well") -> BrowserTab {
+// Sound needs a real browser, which is far slower than the simulated one, so most tests go without.
+pub fn open_page() -> BrowserTab {
   tab = open_tab("/")
+  if tab.attribute("Sound", "aria-pressed") == "true" { tab.click("Sound") }
+  tab
+}
+
+pub fn open_game(rival: Str = "A friend", floor: Str = "The Well") -> BrowserTab {
+  tab = open_page()
   start_game(tab, rival: rival, floor: floor)
   tab
 }
@@ -45,7 +52,7 @@ pub fn line_up(tab: BrowserTab, puck: Int, heading: Int, power: Int) {
 }
 
 pub fn open_trick(name: Str) -> BrowserTab {
-  tab = open_tab("/")
+  tab = open_page()
   tab.click("Trick shots")
   tab.click(css("dialog b", text: name))
   tab

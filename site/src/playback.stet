@@ -3,10 +3,12 @@ import ./rules/floor { Cause, Fall }
 import ./rules/grid { Cell }
 import ./rules/slide { Slide, ticks_a_second }
 import ./scene { Scene }
+import ./sound
 
-// The last two match the lengths of the animations in the board's style sheets.
 const breath = 250ms
 const crack_step = 110ms
+
+// These match the lengths of the animations in the board's style sheets.
 const crumble_time = 700ms
 const island_time = 1700ms
 
@@ -16,13 +18,15 @@ pub var scene: Scene? = none
 pub fn clear() { @scene = none }
 
 pub fn play(take slide: Slide) {
+  sound.play(:strike)
   falls = await show_slide(slide)
   await sleep(breath)
   await show_cracks(falls)
 
   island = cells_of(falls, :cut_off)
-  if edit @scene is some(scene) and not island.is_empty() {
-    scene.drop_island(island)
+  if not island.is_empty() {
+    change(scene => scene.drop_island(island))
+    sound.play(:rumble)
     await sleep(island_time)
   } else if not falls.is_empty() or (@scene?.sunk_count() else 0) > 0 {
     await sleep(crumble_time)
@@ -41,7 +45,7 @@ fn show_slide(take start: Slide) -> List<Fall> {
     seconds += min(now - last_frame, 100.0) / 1000.0
     last_frame = now
     while F64(slide.ticks) < seconds * F64(ticks_a_second) { slide.tick() }
-    @scene = Scene.during(slide)
+    change(scene => scene = Scene.during(slide))
   }
 
   slide.worn_floor().falls()
@@ -51,9 +55,23 @@ fn show_cracks(falls: [Fall]) {
   for steps in 0..=falls.size {
     cells = cells_of(falls, :crumbled(steps))
     if cells.is_empty() { continue }
-    if edit @scene is some(scene) { scene.crumble(cells) }
+    change(scene => scene.crumble(cells))
+    sound.play(:crack)
     await sleep(crack_step)
   }
+}
+
+// Changes the scene, and sounds any bumps and lost pucks that are new in it.
+fn change(make_change: fn(edit Scene)) {
+  var next = @scene else panic("no shot is playing")
+  (bumps_before, sunk_before) = (next.bumps.size, next.sunk_count())
+  make_change(edit next)
+  for bump in next.bumps[bumps_before..] {
+    sound.play(if bump.obstacle == :wall { :bounce(bump.speed) } else { :knock(bump.speed) })
+  }
+
+  if next.sunk_count() > sunk_before { sound.play(:sink) }
+  @scene = next
 }
 
 fn cells_of(falls: [Fall], cause: Cause) -> List<Cell> {

@@ -11,6 +11,7 @@ data Saved {
   shots: List<Shot> = [],
   last_duel: Duel = Duel {},
   solved: List<Trick> = [],
+  is_muted: Bool = false,
 }
 
 Saved is Json
@@ -20,6 +21,9 @@ live saved = storage.slot("the-hole-keeps-growing", Saved {})
 // The choices that the next new game starts from.
 pub live last_duel = @saved.value.last_duel
 pub live solved = @saved.value.solved
+pub live is_muted = @saved.value.is_muted
+
+pub fn toggle_sound() { @saved.change(it => it.is_muted = not it.is_muted) }
 
 pub fn round() -> Round { Round.replayed(@saved.value.setup, @saved.value.shots) }
 

@@ -1,5 +1,5 @@
 import test_tabs { becomes_true, css, open_tab, wait }
-import ./helpers { open_game, open_trick, place_of, row, strike }
+import ./helpers { open_game, open_page, open_trick, place_of, row, strike }
 
 with test_tabs
 
@@ -15,7 +15,7 @@ test "a reload keeps the game, and can't take back a shot that's under way" {
 }
 
 test "the computer takes its turn after a reload" {
-  tab = open_tab("/")
+  tab = open_page()
   strike(tab, 1, 270, 10)
   tab.reload()
   expect becomes_true(20s, () => tab.texts(css("ol b")) == ["2. Gold", "1. Red"])
@@ -65,4 +65,12 @@ test "the game goes on when nothing can be saved" {
   strike(tab, 2, 0, 20)
   wait(4s)
   expect row(tab, 5) == "3222..22223"
+}
+
+test "the sound stays off once it's been turned off" {
+  tab = open_tab("/")
+  expect tab.attribute("Sound", "aria-pressed") == "true"
+  tab.click("Sound")
+  tab.reload()
+  expect tab.attribute("Sound", "aria-pressed") == "false"
 }

@@ -6,6 +6,7 @@ import ./rules/round { Round, Setup }
 import ./rules/slide { Shot }
 import ./saves
 import ./scene { Scene }
+import ./sound
 
 const shots_tried_a_frame = 12
 const time_to_take_aim = 1100ms
@@ -32,6 +33,7 @@ pub action shoot(shot: Shot) {
   await playback.play(@game.slide(shot))
   playback.clear()
   @round = next
+  if next.has_human_winner() { sound.play(:fanfare) }
 }
 
 task take_computers_turn {

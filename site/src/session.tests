@@ -1,10 +1,10 @@
-import test_tabs { becomes_true, css, open_tab, role, wait }
-import ./helpers { open_game, row, start_game, strike }
+import test_tabs { becomes_true, css, role, wait }
+import ./helpers { open_game, open_page, row, start_game, strike }
 
 with test_tabs
 
 test "the computer shows its aim, and answers with one shot" {
-  tab = open_tab("/")
+  tab = open_page()
   expect tab.texts(css(".player small")) == ["You", "Gentle"]
   strike(tab, 1, 270, 10)
   expect becomes_true(5s, () => tab.is_visible("The computer is taking aim…"))
@@ -15,7 +15,7 @@ test "the computer shows its aim, and answers with one shot" {
 }
 
 test "a player can't move the computer's pucks" {
-  tab = open_tab("/")
+  tab = open_page()
   strike(tab, 1, 270, 10)
   expect becomes_true(5s, () => tab.is_visible("The computer is taking aim…"))
   wait(200ms)
@@ -29,7 +29,7 @@ test "a player can't move the computer's pucks" {
 }
 
 test "a new game stops whatever the last one was doing" {
-  tab = open_tab("/")
+  tab = open_page()
   strike(tab, 2, 0, 20)
   wait(each(300ms, 1500ms, 2800ms, 4s))
   start_game(tab, rival: "Sharp", floor: "Flagstones")

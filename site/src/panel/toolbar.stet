@@ -1,7 +1,9 @@
-// The buttons that open the dialogs.
+// The buttons that open the dialogs, and the switch for the sound.
 import icons { Icon }
 import ../dialogs/new_game { NewGame }
 import ../dialogs/tricks { Tricks }
+import ../saves
+import ../sound
 
 type Opened = nothing | new_game | tricks
 
@@ -11,6 +13,15 @@ pub view Toolbar() {
   <nav class="toolbar" aria-label="Game">
     <button on.click={@opened = :new_game}><Icon name={icons.plus}/>"New game"</button>
     <button on.click={@opened = :tricks}><Icon name={icons.target}/>"Trick shots"</button>
+    <button
+      class="icon"
+      aria-label="Sound"
+      title="Sound"
+      aria-pressed={not saves.is_muted}
+      on.click={sound.toggle()}
+    >
+      <Icon name={if saves.is_muted { icons.volume_x } else { icons.volume_2 }}/>
+    </button>
   </nav>
   match @opened {
     :nothing => {}

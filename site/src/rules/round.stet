@@ -63,6 +63,11 @@ pub fn Round.is_over(self) -> Bool {
   @game.outcome() is not none or (@setup is :trick(_) and not @reports.is_empty())
 }
 
+pub fn Round.has_human_winner(self) -> Bool {
+  :won(team) = @game.outcome() else return false
+  team == :red or (@setup is :duel(duel) and duel.computer is none)
+}
+
 pub fn Round.solved_trick(self) -> Trick? {
   if @setup is :trick(trick) and @game.outcome() == :won(:red) { trick } else { none }
 }

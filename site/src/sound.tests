@@ -1,0 +1,13 @@
+import test_tabs { css, open_tab, wait }
+import ./helpers { strike }
+
+test "a real browser accepts the sounds of a whole shot" with test_tabs {
+  set_time_limit(120s)
+  tab = open_tab("/")
+  tab.set_frame_rate(10)
+  tab.click("Trick shots")
+  tab.click(css("dialog b", text: "Borrowed Puck"))
+  strike(tab, 1, 38, 100)
+  wait(6s)
+  expect tab.is_visible("Solved!") and tab.browser_messages().is_empty()
+}
