@@ -1,11 +1,12 @@
 // The buttons that open the dialogs, and the switch for the sound.
 import icons { Icon }
+import ../dialogs/help { Help }
 import ../dialogs/new_game { NewGame }
 import ../dialogs/tricks { Tricks }
 import ../saves
 import ../sound
 
-type Opened = nothing | new_game | tricks
+type Opened = nothing | new_game | tricks | help
 
 pub view Toolbar() {
   var opened = Opened.nothing
@@ -13,6 +14,9 @@ pub view Toolbar() {
   <nav class="toolbar" aria-label="Game">
     <button on.click={@opened = :new_game}><Icon name={icons.plus}/>"New game"</button>
     <button on.click={@opened = :tricks}><Icon name={icons.target}/>"Trick shots"</button>
+    <button class="icon" aria-label="How to play" title="How to play" on.click={@opened = :help}>
+      <Icon name={icons.circle_help}/>
+    </button>
     <button
       class="icon"
       aria-label="Sound"
@@ -27,5 +31,6 @@ pub view Toolbar() {
     :nothing => {}
     :new_game => <NewGame on.close={@opened = :nothing}/>
     :tricks => <Tricks on.close={@opened = :nothing}/>
+    :help => <Help on.close={@opened = :nothing}/>
   }
 }

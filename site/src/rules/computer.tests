@@ -1,5 +1,6 @@
 import ./arena { Arena }
-import ./helpers { patched, puck_at }
+import ./floor { patched }
+import ./helpers { puck_at }
 
 fn chosen(game: Game, level: Level, seed: Int) -> Shot {
   var search = Search(game, level, seed)

@@ -1,6 +1,6 @@
 // The floor: how it wears, and what falls when it collapses.
 import ./flood { Mask, flood, has_path, path_goes_on, path_survives, sources_have_paths }
-import ./grid { Cell, cell_count, neighbors, share_edge, touches_wall }
+import ./grid { Cell, cell_at, cell_count, neighbors, share_edge, touches_wall }
 
 part proofs/floor
 
@@ -22,6 +22,18 @@ pub fn Floor.drawn(picture: Str) -> Floor {
   }
 
   Floor { tiles }
+}
+
+// A floor of fives, with these rows drawn over its top left corner.
+pub fn patched(rows: [Str]) -> Floor {
+  var floor = Floor { tiles: List.filled(cell_count, some(Strength(5))) }
+  for row, line in rows {
+    for column, mark in line.bytes {
+      floor.tiles[cell_at(column, row)] = mark.to_digit(10).map(digit => Strength(digit))
+    }
+  }
+
+  floor
 }
 
 pub fn Floor.has_tile(self, cell: Cell) -> Bool { @tiles[cell] is not none }

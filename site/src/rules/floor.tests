@@ -1,6 +1,5 @@
 import random
-import ./grid { cell_at, side }
-import ./helpers { patched }
+import ./grid { side }
 
 test "a tile loses one for each crossing, and stops at 0" {
   expect patched(["53.1"]).worn([0, 1, 0, 2, 3, 3]) == patched(["32.0"])

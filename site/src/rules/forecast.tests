@@ -1,5 +1,6 @@
 import ./arena { Arena }
-import ./helpers { patched, puck_at }
+import ./floor { patched }
+import ./helpers { puck_at }
 import ./slide { Heading, Power }
 
 test "a forecast follows a bank shot, and stops at the first puck" {

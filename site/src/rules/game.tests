@@ -1,4 +1,5 @@
-import ./helpers { patched, puck_at }
+import ./floor { patched }
+import ./helpers { puck_at }
 
 fn shoot(game: Game, puck: Int, heading: Int, power: Int) -> Game {
   game.after(Shot { puck, heading, power }) else panic("the shot was refused")

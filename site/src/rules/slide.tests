@@ -1,5 +1,6 @@
 import ./grid { cell_count }
-import ./helpers { patched, puck_at }
+import ./floor { patched }
+import ./helpers { puck_at }
 import ./puck { center_of }
 
 fn played(floor: Floor, pucks: [Puck], heading: Heading, power: Power) -> Slide {

@@ -1,0 +1,66 @@
+// The rules, with pictures that the game's own code works out.
+import widgets/dialog { Dialog }
+import widgets/shortcuts { Sheet }
+import ../board/guide { Guide }
+import ../board/pucks { Piece }
+import ../board/tiles { Tiles }
+import ../keys
+import ../rules/floor { patched }
+import ../rules/forecast { Forecast }
+import ../rules/game { Game }
+import ../rules/grid { Cell, cell_at }
+import ../rules/puck { set_out }
+import ../rules/slide { Power, Shot }
+
+pub view Help(on.close) {
+  <Dialog aria-label="How to play" on.close={on.close()}>
+    <h2 tabindex="-1" autofocus>"How to play"</h2>
+    <p>
+      "Pull one of your pucks back, and let go. To call a shot off, slide back to where you began. "
+      "The last player with a puck wins, and if both lose their last in one shot, it's a draw."
+    </p>
+    <div class="lessons">
+      <Lesson rows={["55555", "44444", "44344", "44444", "54444"]} gold={[]} power={15}>
+        <b>"Slides wear the floor. "</b>
+        "A tile loses 1 each time that a puck slides off it. The guide outlines the tiles in your path."
+      </Lesson>
+      <Lesson
+        rows={["44.44", "33233", "44114", "44414", "44444"]}
+        gold={[cell_at(3, 3)]}
+        power={20}
+      >
+        <b>"The rim goes first. "</b>
+        "When the pucks stop, each 0 crumbles, and so does any 1 that shares an edge with a hole. Striped tiles will fall."
+      </Lesson>
+      <Lesson
+        rows={["44.44", "44244", "..6..", ".666.", "....."]}
+        gold={[cell_at(1, 3), cell_at(3, 3)]}
+        power={20}
+      >
+        <b>"Islands drop. "</b>
+        "Every tile needs a path to the wall, from edge to edge. Cut the neck, and the rest goes with it."
+      </Lesson>
+    </div>
+    <details>
+      <summary>"Keys, for when the floor has the focus"</summary>
+      <Sheet commands={keys.commands}/>
+    </details>
+    <footer><button class="primary" on.click={on.close()}>"Got it"</button></footer>
+  </Dialog>
+}
+
+// A corner of a floor, where Red is aiming along the second row.
+view Lesson(rows: [Str], gold: [Cell], power: Power, children: view()) {
+  game = Game(patched(rows), set_out([cell_at(0, 1)], gold), :red)
+
+  <figure>
+    <svg viewBox="0 0 300 300" aria-hidden="true" data-team="red">
+      <Tiles floor={game.floor}/>
+      <Guide forecast={Forecast(game, Shot { puck: 0, heading: 90, power })} floor={game.floor}/>
+      for puck in game.pucks {
+        <Piece puck={puck} strength={game.floor.tiles[puck.cell()]}/>
+      }
+    </svg>
+    <figcaption>children()</figcaption>
+  </figure>
+}

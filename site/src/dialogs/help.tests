@@ -1,0 +1,10 @@
+import test_tabs { css, open_tab, role }
+
+test "the help's pictures show what their captions say" with test_tabs {
+  tab = open_tab("/")
+  tab.click("How to play")
+  expect [1, 2, 3].map(n => tab.count(css("figure:nth-child({n}) .doomed"))) == [0, 4, 5]
+  expect tab.count(css("figure:nth-child(1) .crossed")) == 3
+  tab.click("Got it")
+  expect tab.count(role(:dialog)) == 0
+}
