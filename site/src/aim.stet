@@ -17,6 +17,13 @@ const reach = 0.9
 var chosen: Shot? = none
 pub var pull: Pull? = none
 
+// Whether a duel is waiting for its first shot, and nobody has aimed or shot since the page opened.
+pub live is_untouched = @chosen is none
+  and @pull is none
+  and session.last_shot is none
+  and session.round.reports.is_empty()
+  and session.round.setup is :duel(_)
+
 pub live own_pucks = session.game.pucks.filter(puck => puck.team == session.game.turn)
 
 // This is none unless it's a player's turn.

@@ -12,7 +12,7 @@ main {
   background: none;
 }
 
-.stage { position: relative; grid-area: 1 / 1 / -1 / 2; align-self: start }
+.stage { position: sticky; top: 1rem; grid-area: 1 / 1 / -1 / 2; align-self: start }
 
 h1 { font-size: 2rem; font-weight: 800; letter-spacing: -0.03em; line-height: 1.05 }
 h1 span { display: block; color: var(--rim) }
@@ -26,7 +26,7 @@ h1 span { display: block; color: var(--rim) }
     padding: 0.75rem 0.5rem 1.5rem;
   }
 
-  .stage { grid-area: auto }
+  .stage { position: relative; top: 0; grid-area: auto }
   h1 { font-size: 1.25rem }
   h1 span { display: inline }
 }

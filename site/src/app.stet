@@ -4,10 +4,11 @@ import ./panel/controls { Controls }
 import ./panel/history { History }
 import ./panel/scoreboard { Scoreboard }
 import ./panel/toolbar { Toolbar }
+import ./rules/puck { Team }
 import ./session
 
 view Page() {
-  <main class="dark" data-team={session.game.turn.name}>
+  <main class="dark" data-team={leading_team().name}>
     <header><h1>"The Hole " <span>"Keeps Growing"</span></h1></header>
     <Scoreboard/>
     <div class="stage">
@@ -18,4 +19,10 @@ view Page() {
     <History/>
     <Toolbar/>
   </main>
+}
+
+// The page takes the color of whoever is to shoot, and at the end, of whoever won.
+fn leading_team() -> Team {
+  if session.game.outcome() is :won(team) { return team }
+  if session.round.setup is :trick(_) { :red } else { session.game.turn }
 }

@@ -1,5 +1,5 @@
 import test_tabs { css, open_tab, role, wait }
-import ./helpers { line_up, open_game, place_of, row, strike }
+import ./helpers { line_up, open_game, open_page, place_of, row, strike }
 
 with test_tabs
 
@@ -94,4 +94,29 @@ test "the last player with a puck wins, and the other starts the rematch" {
   tab.click("Play again")
   expect tab.count(css(".tile")) == 120 and tab.count(css(".puck")) == 8
   expect tab.texts(css(".up strong")) == ["Gold"] and tab.count(css("ol li")) == 0
+}
+
+test "a newcomer is shown how to pull, until they aim" {
+  tab = open_tab("/")
+  expect tab.is_visible("Pull back, then let go")
+  tab.press("right")
+  expect not tab.is_visible("Pull back, then let go")
+}
+
+test "the page and its dialogs fit a phone" {
+  tab = open_tab("/")
+  tab.resize(360, 700)
+  expect not tab.overflows_horizontally(css("html"))
+  board = tab.bounding_box(css("#board"))
+  expect board.width > 330.0 and board.y + board.height < 700.0
+  for button in ["New game", "Trick shots", "How to play"] {
+    tab.click(button)
+    expect not tab.overflows_horizontally(css("dialog"))
+    tab.press("escape")
+  }
+}
+
+test "random clicks, keys and reloads break nothing" {
+  set_time_limit(120s)
+  open_page().run_random_steps(60)
 }

@@ -17,6 +17,8 @@ pub var round = saves.round()
 // The shot that the computer has settled on, which it shows for a moment before taking it.
 pub var computers_shot: Shot? = none
 
+pub var last_shot: Shot? = none
+
 pub live game = @round.game
 pub live scene = playback.scene else Scene.at_rest(@game)
 pub live is_under_way = not @round.is_over() and (shoot.running or not @round.reports.is_empty())
@@ -30,6 +32,7 @@ pub action shoot(shot: Shot) {
 
   // Saving first means that a reload can't take back a shot that's going badly.
   saves.keep(next)
+  @last_shot = shot
   await playback.play(@game.slide(shot))
   playback.clear()
   @round = next

@@ -10,3 +10,6 @@ svg {
 
 svg.ready { cursor: grab }
 svg.ready:active { cursor: grabbing }
+
+svg:focus { outline: none }
+svg:focus-visible { outline: 2px solid #6f6890; outline-offset: 1px }

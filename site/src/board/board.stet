@@ -2,6 +2,7 @@
 import ../aim
 import ../keys
 import ../session
+import ./coach { Coach }
 import ./guide { Guide }
 import ./pucks { Halo, Piece }
 import ./room { Depths, Paints, Wall }
@@ -40,6 +41,9 @@ pub view Board() {
     if aim.puck is some(picked) { <Halo puck={picked}/> }
     for puck in session.scene.pucks {
       <Piece puck={puck} strength={session.scene.floor.tiles[puck.cell()]}/>
+    }
+    if aim.is_untouched and aim.puck is some(picked) and picked.team == :red {
+      <Coach puck={picked}/>
     }
   </svg>
 }

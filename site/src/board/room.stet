@@ -2,6 +2,9 @@
 // the picture uses.
 import ./scale { floor_size, wall_width }
 
+// Points that are this many radians apart spread evenly, with no pattern that the eye picks out.
+const golden_angle = 2.39996
+
 pub view Paints() {
   <defs>
     <radialGradient id="depths" r="0.72">
@@ -31,8 +34,34 @@ pub view Paints() {
   </defs>
 }
 
+// A shaft goes down below the floor, with dust hanging in it.
 pub view Depths() {
+  middle = floor_size / 2.0
+
   <rect width={floor_size} height={floor_size} fill="url(#depths)"/>
+  <g class="shaft" transform="translate({middle} {middle})">
+    for level in 1..=14 {
+      half = middle * F64(0.84).powi(level)
+      <rect
+        x={-half}
+        y={-half}
+        width={half * 2.0}
+        height={half * 2.0}
+        rx={half * 0.06}
+        transform="rotate({level * 3})"
+        opacity={0.5 * half / middle}
+      />
+    }
+    for mote in 0..40 {
+      angle = F64(mote) * golden_angle
+      distance = middle * (F64(mote + 1) / 30.0).sqrt()
+      <circle
+        cx={distance * angle.cos()}
+        cy={distance * angle.sin()}
+        r={1.0 + F64(mote % 3) * 0.6}
+      />
+    }
+  </g>
 }
 
 // The wall lights up in the color of whoever is to shoot.

@@ -1,5 +1,8 @@
 .rivals, .arenas { display: grid; grid-template-columns: repeat(4, 1fr); gap: 0.6rem }
 
 @media (max-width: 36rem) {
-  .rivals, .arenas { grid-template-columns: 1fr 1fr }
+  .rivals { grid-template-columns: 1fr 1fr }
+  .arenas { grid-template-columns: 1fr; gap: 0.4rem }
+  .arenas .choice { display: grid; grid-template: auto 1fr / 3.2rem 1fr; gap: 0 0.7rem; padding: 0.45rem }
+  .arenas :global(svg) { grid-row: span 2; margin: 0 }
 }

@@ -13,11 +13,13 @@
 }
 
 .controls:disabled { opacity: 0.5 }
-.segmented { display: flex; grid-column: span 2 }
+.segmented { display: flex; grid-column: span 2; min-height: 2rem }
 .segmented button { flex: 1 }
+i { width: 0.9rem; aspect-ratio: 1; border: 2px solid var(--team); border-radius: 50% }
+[aria-pressed="true"] i { background: var(--team) }
 .figure { text-align: end; font-variant-numeric: tabular-nums }
 label { margin: 0; font-weight: inherit }
-input { width: 100%; accent-color: var(--team) }
+input { width: 100%; --primary: var(--team); accent-color: var(--team) }
 
 .shoot { grid-column: 1 / -1; border: 0; background: var(--team); color: #1a0b0b; font-weight: 700 }
 .shoot:enabled:hover { filter: brightness(1.12) }

@@ -1,10 +1,12 @@
 // Sliders for lining up a shot exactly.
 import ../aim
 import ../rules/slide { full_power, least_power }
+import ../session
 
 pub view Controls() {
-  live heading: Int = aim.shown?.heading else 0
-  live power: Int = aim.shown?.power else least_power
+  live shot = aim.shown else session.last_shot
+  live heading: Int = @shot?.heading else 0
+  live power: Int = @shot?.power else least_power
 
   <fieldset class="controls" aria-label="Aim" disabled={aim.shot is none}>
     <span>"Puck"</span>
@@ -15,7 +17,7 @@ pub view Controls() {
           aria-pressed={aim.shown?.puck == puck.id}
           on.click={aim.pick(puck)}
         >
-          "{i + 1}"
+          <i></i>
         </button>
       }
     </div>
@@ -39,6 +41,12 @@ pub view Controls() {
       on.input={aim.set_power(value)}
     />
     <span class="figure">"{@power}%"</span>
-    <button class="shoot" on.click={aim.shoot()}>"Shoot"</button>
+    <button class="shoot" on.click={shoot()}>"Shoot"</button>
   </fieldset>
+}
+
+// The button is about to be disabled, which would leave the keyboard's focus nowhere.
+fn shoot() {
+  Window.focus("board")
+  aim.shoot()
 }

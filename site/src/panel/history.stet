@@ -28,8 +28,8 @@ pub view History() {
 view Primer() {
   <ul>
     <li>"Each tile loses 1 when a puck crosses it."</li>
-    <li>"A 0 crumbles, and so does any 1 that a hole touches."</li>
-    <li>"Tiles cut off from the wall drop together, pucks and all."</li>
+    <li>"A 0 crumbles. So does a 1 on a hole's rim."</li>
+    <li>"Tiles cut off from the wall drop together."</li>
     <li>"The last player with a puck wins."</li>
   </ul>
 }

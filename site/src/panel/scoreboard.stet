@@ -29,7 +29,9 @@ fn role(team: Team) -> Str {
 }
 
 fn status() -> Text {
-  if session.round.is_over() { return "The game is over." }
+  if session.game.outcome() is :won(team) { return "{team.label} is the last one standing." }
+  if session.game.outcome() == :draw { return "Nobody has a puck left." }
+  if session.round.is_over() { return "That was your one shot." }
   if session.is_computers_turn { return "The computer is taking aim…" }
   if not session.is_players_turn { return "{session.game.turn.label} shoots…" }
   if session.round.setup is :trick(trick) { return "{trick.label}: {trick.hint}" }
