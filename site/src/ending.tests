@@ -1,5 +1,5 @@
 import test_tabs { css, role, wait }
-import ./helpers { open_trick, row, strike }
+import ./helpers { open_game, open_trick, row, strike }
 
 with test_tabs
 
@@ -47,4 +47,17 @@ test "the last trick leads on to a game" {
   wait(6s)
   tab.click("Play a game")
   expect tab.count(css(".puck")) == 8
+}
+
+test "a duel is drawn when the floor takes everyone at once" {
+  tab = open_game(floor: "Rafts")
+  for (puck, heading, power) in [(1, 20, 90), (1, 35, 60), (2, 115, 100)] {
+    strike(tab, puck, heading, power)
+    wait(10s)
+  }
+
+  expect tab.texts(css(".ending h2")) == ["It's a draw"] and tab.count(css(".puck")) == 0
+  expect tab.texts(role(:status)) == ["Nobody has a puck left."]
+  expect tab.count(css(".tile")) == 44
+  expect tab.is_visible("After 3 shots, the hole has grown from 1 tile to 77.")
 }

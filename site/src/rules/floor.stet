@@ -49,7 +49,7 @@ pub fn Floor.worn(self, crossings: [Cell]) -> Floor {
     }
   }
 
-  var tiles = @tiles
+  var tiles = copy @tiles
   for cell in crossings {
     if tiles[cell] is some(strength) { tiles[cell] = max(0, strength - 1) }
   }
@@ -118,8 +118,16 @@ pub fn Floor.collapsed(self) -> Floor {
     result.tiles[cell] == if @crumbled().holds_up(cell) { @crumbled().tiles[cell] } else { none }
   }
 
+  // A sound tile that's set in the wall is safe, whatever happens around it.
+  claim every cell: Cell {
+    if touches_wall(cell) and @tiles[cell] is some(strength) and strength > brittle {
+      result.has_tile(cell)
+    }
+  }
+
   cracked = @crumbled()
   proof crumbling_stops(self, cracked)
+  proof sources_have_paths(cracked.anchors(), cracked.standing())
   left = cracked.without_islands()
   proof dropping_islands_settles(cracked, left)
   left

@@ -53,6 +53,14 @@ pub fn Game.after(self, shot: Shot) -> Game? {
     next.turn != @turn and next.floor == @floor.worn(@slide(shot).finished().crossings).collapsed()
   }
 
+  // A puck is lost just when there's no tile left where it stopped.
+  claim if result is some(next) {
+    identical(
+      next.pucks,
+      @slide(shot).finished().pucks.filter(puck => next.floor.has_tile(puck.cell())),
+    )
+  }
+
   // The hole only grows, no tile gets stronger, and nobody gains a puck.
   claim if result is some(next) {
     every cell: Cell {

@@ -100,5 +100,5 @@ pub fn Round.after(self, shot: Shot) -> Round? {
     gold_lost: @game.count(:gold) - next.count(:gold),
   }
 
-  Round { setup: @setup, game: next, reports: @reports + [report] }
+  Round { setup: @setup, game: next, reports: copy @reports + [report] }
 }

@@ -46,7 +46,7 @@ pub fn Slide.new(floor: Floor, pucks: [Puck], shot: Shot) -> Slide {
   distance = longest_slide * F64(shot.power) / F64(full_power)
   launch = Vector.heading(shot.heading) * (2.0 * friction * distance).sqrt()
   Slide {
-    floor,
+    floor: copy floor,
     pucks,
     velocities: pucks.map(puck => if puck.id == shot.puck { launch } else { Vector {} }),
   }
