@@ -1,4 +1,4 @@
-import test_tabs { css, open_tab, role, wait }
+import test_tabs { becomes_true, css, open_tab, role, wait }
 import ./helpers { line_up, open_game, open_page, place_of, row, strike }
 
 with test_tabs
@@ -9,6 +9,9 @@ test "the page opens on a floor with one hole, and four pucks each" {
   expect row(tab, 5) == "32222.22223"
   expect tab.texts(css(".puck[data-team=red]")) == ["3", "2", "2", "3"]
   expect tab.count(css(".puck[data-team=gold]")) == 4
+  corners = ["300.0 300.0", "360.0 300.0", "360.0 360.0", "300.0 360.0"]
+  edges = [0, 3, 1, 2].map(i => "M{corners[i]}L{corners[(i + 1) % 4]}")
+  expect tab.attribute(css(".rim.glow"), "d") == edges.join("")
   expect place_of(tab, 0) == (2, 8) and place_of(tab, 4) == (8, 2)
 }
 
@@ -32,6 +35,14 @@ test "the rim stands while the puck slides, and then the crack runs back along i
   expect place_of(tab, 1) == (4, 4) and tab.is_enabled("Shoot")
 }
 
+test "a puck's cap shows the wear that its own slide has done" {
+  tab = open_game()
+  strike(tab, 1, 270, 18)
+  expect becomes_true(2s, () => place_of(tab, 0) == (0, 8))
+  expect becomes_true(2s, () => place_of(tab, 0) == (1, 8))
+  expect tab.texts(css(".puck[data-id='0']")) == ["2"] and tab.is_disabled("Shoot")
+}
+
 test "a puck that slides into the hole is lost" {
   tab = open_game()
   strike(tab, 1, 45, 60)
@@ -47,7 +58,10 @@ test "the guide marks the tiles that a shot would cross, and those that would fa
   expect tab.count(css(".crossed")) == 2 and tab.count(css(".doomed")) == 0
   expect tab.attribute(css(".track"), "points") == "270.0 510.0 270.0 389.3"
 
-  tab.type("Power", "20")
+  line_up(tab, 1, 270, 10)
+  expect tab.texts(css(".guide text")) == ["3", "3"]
+
+  line_up(tab, 2, 0, 20)
   expect tab.count(css(".doomed")) == 4
   for cell in [59, 70, 81, 92] { expect tab.count(css(".doomed[data-cell='{cell}']")) == 1 }
   expect tab.count(css(".warning")) == 0 and tab.count(css(".arrow")) == 0

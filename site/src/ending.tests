@@ -12,7 +12,7 @@ test "cutting the neck drops the whole island at once, with the pucks on it" {
   wait(1s)
   expect row(tab, 7) == "54444.45555" and row(tab, 3) == "5.........5"
   expect tab.count(css(".island .tile")) == 19
-  expect tab.texts(css(".island .puck")) == ["6", "6", "6"]
+  expect tab.texts(css(".island .puck")) == ["6", "6", "6"] and tab.count(css(".puck")) == 4
   wait(2s)
   expect tab.texts(css("ol li > *"))
     == ["1. Red", "1 tile crumbled, cutting off 19 more.", "Gold lost 3 pucks."]

@@ -57,6 +57,15 @@ test "Escape calls the shot off" with test_tabs {
   expect_no_shot(tab)
 }
 
+test "leaving the window calls the shot off" with test_tabs {
+  tab = open_game()
+  pull_back(tab)
+  tab.hide()
+  tab.show()
+  tab.pointer_up()
+  expect_no_shot(tab)
+}
+
 test "a pull that begins while pucks are moving does nothing" with test_tabs {
   tab = open_game()
   tab.click("Shoot")

@@ -1,5 +1,5 @@
 import test_tabs { becomes_true, css, role, wait }
-import ./helpers { open_game, open_page, row, start_game, strike }
+import ./helpers { line_up, open_game, open_page, row, start_game, strike }
 
 with test_tabs
 
@@ -37,6 +37,28 @@ test "a new game stops whatever the last one was doing" {
   expect row(tab, 5) == "53222.22235" and tab.count(css(".tile")) == 120
   expect tab.count(css("ol li")) == 0 and tab.is_enabled("Shoot")
   expect tab.texts(css(".player small")) == ["You", "Sharp"] and tab.is_focused(css("#board"))
+}
+
+test "a new game forgets both the player's aim and the computer's" {
+  tab = open_page()
+  line_up(tab, 4, 123, 77)
+  start_game(tab, rival: "Gentle")
+  expect tab.texts(css(".figure")) == ["0°", "20%"]
+
+  strike(tab, 1, 270, 10)
+  expect becomes_true(5s, () => tab.count(css(".guide")) == 1)
+  start_game(tab)
+  tab.click("Shoot")
+  expect tab.count(css(".guide")) == 0
+}
+
+test "a trick's small picture is of the floor that it opens" {
+  tab = open_page()
+  tab.click("Trick shots")
+  fuse = ".choice:nth-child(4)"
+  expect tab.count(css("{fuse} rect[y='7']")) == 2
+  expect tab.attribute(css("{fuse} rect[x='9'][y='4']"), "data-strength") == "1"
+  expect tab.attribute(css("{fuse} circle[data-team=red]"), "cx") == "7.5"
 }
 
 test "the dialog warns of a game under way, and Cancel leaves it alone" {
