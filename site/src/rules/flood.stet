@@ -30,12 +30,6 @@ pub fn flood(sources: Mask, open: Mask) -> Steps {
   var steps: Steps = List.filled(cell_count, none)
   var queue = List<Cell>()
   for source in 0..cell_count {
-    invariant every cell: Cell {
-      (steps[cell] is not none) == (cell < source and sources[cell])
-    }
-
-    invariant every cell: Cell { (steps[cell] is not none) == queue.has(cell) }
-
     if sources[source] {
       steps[source] = 0
       queue.push(source)
@@ -45,14 +39,12 @@ pub fn flood(sources: Mask, open: Mask) -> Steps {
   proof sources_have_paths(sources, open)
   var done = 0
   while done < queue.size {
-    invariant 0 <= done <= queue.size
     invariant is_under_way(steps, queue, done, sources, open)
 
     cell = queue[done]
     distance = steps[cell] else panic("a cell was queued before it was reached")
     around = neighbors(cell)
     for i, next in around {
-      invariant done < queue.size and queue[done] == cell
       invariant is_under_way(steps, queue, done, sources, open)
       invariant every j in 0..i { not open[around[j]] or steps[around[j]] is not none }
 

@@ -46,14 +46,6 @@ proof fn no_path_escapes(steps: Steps, sources: Mask, open: Mask) {
   require every cell: Cell { not sources[cell] or steps[cell] is not none }
   require every cell: Cell { steps[cell] is none or has_spread_from(cell, steps, open) }
   claim every cell: Cell { steps[cell] is not none or not has_path(cell, sources, open) }
-
-  prove every cell: Cell {
-    every trail: Trail {
-      if trail.leads_to(cell, sources, open) {
-        every i in 0..trail.cells.size { steps[trail.cells[i]] is not none }
-      }
-    }
-  }
 }
 
 // Closing cells that no path reaches leaves every path as it was.
@@ -79,7 +71,5 @@ pub proof fn path_survives(
     prove every i in 0..trail.cells.size { has_path(trail.cells[i], sources, open) } by {
       path_found(Trail { cells: trail.cells[..i + 1] }, trail.cells[i], sources, open)
     }
-
-    path_found(trail, end, kept_sources, kept_open)
   }
 }

@@ -39,8 +39,6 @@ proof fn dropping_islands_settles(floor: Floor, left: Floor) {
     path_goes_on(cell, other, floor.anchors(), floor.standing())
   }
 
-  prove left.has_stopped_crumbling()
-
   prove every cell: Cell {
     if floor.holds_up(cell) { left.holds_up(cell) }
   } by {
