@@ -57,7 +57,7 @@ test "a trick's small picture is of the floor that it opens" {
   tab.click("Trick shots")
   fuse = ".choice:nth-child(4)"
   expect tab.count(css("{fuse} rect[y='7']")) == 2
-  expect tab.attribute(css("{fuse} rect[x='9'][y='4']"), "data-strength") == "1"
+  expect tab.attribute(css("{fuse} rect[x='8'][y='3']"), "data-strength") == "1"
   expect tab.attribute(css("{fuse} circle[data-team=red]"), "cx") == "7.5"
 }
 
