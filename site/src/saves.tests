@@ -1,9 +1,49 @@
-import test_tabs { becomes_true, css, open_tab, wait }
+import test_tabs { BrowserTab, becomes_true, css, open_tab, role, wait }
 import ./helpers { open_game, open_page, open_trick, place_of, row, strike }
+import ./rules/arena { Arena }
 
 with test_tabs
 
 const slot = "the-hole-keeps-growing"
+
+// Each .json file is a save, and the .txt file beside it is what the page showed for that save when
+// it was made. Players have such saves, so never edit these files to make a test pass.
+const saved_games = embed "saved_games/"
+
+fn saved_file(name: Str) -> Text {
+  (_, bytes) = saved_games.first_where(file => file.0 == name) else panic("there's no {name}")
+  bytes.utf8_lossy()
+}
+
+fn open_saved(text: Str) -> BrowserTab {
+  tab = open_tab("/")
+  tab.store(:local, slot, text)
+  tab.reload()
+  tab
+}
+
+// The status, the floor, where each puck is drawn, and what each shot brought down.
+fn position_shown(tab: BrowserTab) -> List<Text> {
+  var lines = tab.texts(role(:status)) + List.filled_by(11, number => row(tab, number))
+  for id in 0..8 {
+    puck = css(".puck[data-id='{id}']")
+    if tab.count(puck) > 0 {
+      lines.push("Puck {id}: {tab.attribute(puck, "transform") else ""}")
+    }
+  }
+
+  for number in 1..=tab.count(css("ol li")) {
+    lines.push(tab.texts(css("ol li:nth-child({number}) > *")).join(" "))
+  }
+
+  lines
+}
+
+test "a whole saved game, on each floor, gives the position that it always has" {
+  name = each(Arena.all).name
+  expected = saved_file("{name}.txt").lines().map(line => copy line)
+  expect position_shown(open_saved(saved_file("{name}.json"))) == expected
+}
 
 test "a reload keeps the game, and can't take back a shot that's under way" {
   tab = open_game()
