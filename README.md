@@ -29,9 +29,12 @@ Where the brief was silent, I decided these.
 - **The rim crumbles soonest** because it gives way at 1, where other tiles last until 0. So nothing
   but a crossing ever changes a number.
 - **A crossing** is a puck's center leaving a tile, whoever's puck it is. The tile that it stops on
-  isn't crossed, and clipping a corner by less than about a fifteenth of a tile may not count.
+  isn't crossed. Clipping a corner counts, however slightly, but a true diagonal through the point
+  where four tiles meet enters neither of the two beside it.
 - **A puck stands on the tile under its center,** and falls at once if that's missing, at any speed.
 - **A trick shot** is an extra, with its own floor and number of pucks, and allows one shot.
+- **A saved game keeps its position.** It's replayed from its shots. A shot that was saved before
+  every corner counted is replayed as it was played, and the game goes on from there by these rules.
 
 ## What's proved
 

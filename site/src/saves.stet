@@ -3,12 +3,12 @@
 import json { Json }
 import storage
 import ./rules/round { Duel, Round, Setup }
-import ./rules/slide { Shot }
+import ./rules/saved_shot { SavedShot }
 import ./rules/trick { Trick }
 
 data Saved {
   setup: Setup = :duel(Duel {}),
-  shots: List<Shot> = [],
+  shots: List<SavedShot> = [],
   last_duel: Duel = Duel {},
   solved: List<Trick> = [],
   is_muted: Bool = false,
@@ -25,12 +25,14 @@ pub live is_muted = @saved.value.is_muted
 
 pub fn toggle_sound() { @saved.change(it => it.is_muted = not it.is_muted) }
 
-pub fn round() -> Round { Round.replayed(@saved.value.setup, @saved.value.shots) }
+pub fn round() -> Round {
+  Round.replayed(@saved.value.setup, @saved.value.shots.map(it => it.shot()))
+}
 
 pub fn keep(latest: Round) {
   @saved.change(it => {
     it.setup = latest.setup
-    it.shots = latest.reports.map(report => report.shot)
+    it.shots = latest.reports.map(report => SavedShot(report.shot))
     if latest.setup is :duel(duel) { it.last_duel = Duel { ..duel, first: :red } }
     if latest.solved_trick() is some(trick) and not it.solved.has(trick) { it.solved.push(trick) }
   })

@@ -45,6 +45,31 @@ test "a whole saved game, on each floor, gives the position that it always has" 
   expect position_shown(open_saved(saved_file("{name}.json"))) == expected
 }
 
+test "a save from before corners counted keeps its position, and they count from then on" {
+  // Red's shot skipped over a corner of the hole.
+  tab = open_saved(
+    `{"setup":{"duel":{"arena":"rafts","computer":null}},"shots":[{"puck":0,"heading":281,"power":95}],"is_muted":true}`
+  )
+
+  expect place_of(tab, 0) == (8, 4)
+  strike(tab, 1, 0, 10)
+  wait(4s)
+  played = position_shown(tab)
+  tab.reload()
+  expect position_shown(tab) == played and place_of(tab, 0) == (8, 4)
+  expect (tab.stored(:local, slot) else "").contains(`"power":10,"tracking":"whole_line"`)
+}
+
+test "a puck that clips a corner of the hole is lost, and stays lost after a reload" {
+  tab = open_game(floor: "Rafts")
+  strike(tab, 1, 281, 95)
+  wait(6s)
+  expect tab.is_visible("Red lost 1 puck.")
+  played = position_shown(tab)
+  tab.reload()
+  expect position_shown(tab) == played
+}
+
 test "a reload keeps the game, and can't take back a shot that's under way" {
   tab = open_game()
   strike(tab, 2, 0, 20)

@@ -1,6 +1,5 @@
 // How pucks slide, bounce and knock each other. A slide goes in fixed ticks, so a shot always turns
 // out the same, whether it's being played, forecast or watched at any frame rate.
-import json { Json }
 import ./floor { Floor }
 import ./grid { Cell, side }
 import ./puck { Puck, cell_under, radius }
@@ -25,8 +24,16 @@ pub const full_power = 100
 pub type Heading = Int where 0 <= it < 360
 pub type Power = Int where least_power <= it <= full_power
 
-pub data Shot { puck: Int, heading: Heading, power: Power }
-Shot is Json
+// A line that runs through less of a tile than this only touches its corner. It allows for
+// rounding, so that a true diagonal goes from corner to corner.
+const hairsbreadth = 1e-9
+
+// A shot is followed along its whole line. It once was looked at only at each tick, which could
+// miss a corner. Games that were saved then still have such shots, and have to replay as they were
+// played.
+pub type Tracking = whole_line | ticks_only
+
+pub data Shot { puck: Int, heading: Heading, power: Power, tracking: Tracking = :whole_line }
 
 pub type Obstacle = wall | puck(id: Int)
 pub data Bump { obstacle: Obstacle, place: Vector, speed: F64 }
@@ -35,6 +42,7 @@ pub data Bump { obstacle: Obstacle, place: Vector, speed: F64 }
 // where it fell.
 pub type Slide {
   floor: Floor,
+  tracking: Tracking,
   pub readonly pucks: List<Puck>,
   pub readonly velocities: List<Vector>,
   pub readonly crossings: List<Cell> = [],
@@ -47,6 +55,7 @@ pub fn Slide.new(floor: Floor, pucks: [Puck], shot: Shot) -> Slide {
   launch = Vector.heading(shot.heading) * (2.0 * friction * distance).sqrt()
   Slide {
     floor: copy floor,
+    tracking: shot.tracking,
     pucks,
     velocities: pucks.map(puck => if puck.id == shot.puck { launch } else { Vector {} }),
   }
@@ -111,7 +120,6 @@ fn seconds_to_touch(gap: Vector, closing: Vector) -> F64? {
   clearance / (approach + discriminant.sqrt())
 }
 
-// A puck has crossed a tile each time that its center leaves it.
 fn Slide.glide(edit self, index: Int) {
   from = @pucks[index].position
   to = @rebound(index, from + @velocities[index] * tick_seconds)
@@ -120,9 +128,36 @@ fn Slide.glide(edit self, index: Int) {
 
   // In a crowd, a puck waits a tick for the one ahead to move off.
   if @is_blocked(index, to) { return }
+  if @tracking == :whole_line and clipped_corner(from, to) is some(corner) {
+    @move(index, corner)
+    if not @floor.has_tile(cell_under(corner)) { return }
+  }
+
+  @move(index, to)
+}
+
+// A puck has crossed a tile each time that its center leaves it.
+fn Slide.move(edit self, index: Int, to: Vector) {
+  left = @pucks[index].cell()
   @pucks[index].position = to
-  if cell_under(to) != cell_under(from) { @crossings.push(cell_under(from)) }
+  if cell_under(to) != left { @crossings.push(left) }
   if not @floor.has_tile(cell_under(to)) { @velocities[index] = Vector {} }
+}
+
+// A short step into both another column and another row passes through a third cell on the way.
+// This is the middle of its way through that one.
+fn clipped_corner(from: Vector, to: Vector) -> Vector? {
+  to_column = try share_before_edge(from.x, to.x)
+  to_row = try share_before_edge(from.y, to.y)
+  step = to - from
+  if (to_column - to_row).abs() * step.length() < hairsbreadth { return none }
+  from + step * ((to_column + to_row) / 2.0)
+}
+
+// How much of a short step has gone by when it passes a whole number, if it does.
+fn share_before_edge(from: F64, to: F64) -> F64? {
+  if from.floor() == to.floor() { return none }
+  (max(from, to).floor() - from) / (to - from)
 }
 
 // Where a puck that's bound for `target` gets to, once the wall has turned it back.

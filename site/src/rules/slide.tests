@@ -1,3 +1,4 @@
+import ./arena { Arena }
 import ./grid { cell_count }
 import ./floor { patched }
 import ./helpers { puck_at }
@@ -37,6 +38,22 @@ test "a glancing hit sends the pucks off to either side" {
 test "no puck is fast enough to jump a hole" {
   slide = played(patched(["5.5"]), [puck_at(0, 0, 0)], 90, 100)
   expect slide.pucks[0].cell() == 1 and slide.crossings == [0]
+}
+
+test "a puck whose center clips a corner of the hole falls in, at every power that gets it there" {
+  game = Arena.rafts.opening(:red)
+  slide = played(game.floor, game.pucks, 281, each(70..=100))
+  expect slide.pucks[0].cell() == 60 and slide.crossings == [79, 78, 77, 66, 67, 68, 69, 70, 71]
+}
+
+test "a clipped corner of a tile is a crossing, at every power" {
+  slide = played(patched([]), [puck_at(0, 0, 0)], 134, each(10..=100))
+  expect slide.crossings[..2] == [0, 1]
+}
+
+test "a true diagonal passes between two holes that meet at a corner, at every power" {
+  slide = played(patched(["5.", ".5"]), [puck_at(0, 0, 0)], 135, each(least_power..=full_power))
+  expect slide.crossings[0] == 0 and not slide.crossings.has(1) and not slide.crossings.has(11)
 }
 
 test "a puck that has fallen is in nobody's way" {
