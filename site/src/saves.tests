@@ -1,6 +1,7 @@
 import test_tabs { BrowserTab, becomes_true, css, open_tab, role, wait }
 import ./helpers { open_game, open_page, open_trick, place_of, row, strike }
 import ./rules/arena { Arena }
+import ./rules/slide { Tracking }
 
 with test_tabs
 
@@ -40,7 +41,7 @@ fn position_shown(tab: BrowserTab) -> List<Text> {
 }
 
 test "a whole saved game, on each floor, gives the position that it always has" {
-  name = each(Arena.all).name
+  name = "{each(Tracking.all).name}/{each(Arena.all).name}"
   expected = saved_file("{name}.txt").lines().map(line => copy line)
   expect position_shown(open_saved(saved_file("{name}.json"))) == expected
 }
