@@ -29,8 +29,8 @@ pub type Power = Int where least_power <= it <= full_power
 const hairsbreadth = 1e-9
 
 // A shot is followed along its whole line. It once was looked at only at each tick, which could
-// miss a corner. Games that were saved then still have such shots, and have to replay as they were
-// played.
+// miss a tile's corner, or the second of two walls. Games that were saved then still have such
+// shots, and have to replay as they were played.
 pub type Tracking = whole_line | ticks_only
 
 pub data Shot { puck: Int, heading: Heading, power: Power, tracking: Tracking = :whole_line }
@@ -169,6 +169,8 @@ fn Slide.rebound(edit self, index: Int, target: Vector) -> Vector {
   if place.x != target.x { velocity.x = -velocity.x }
   if place.y != target.y { velocity.y = -velocity.y }
   velocity *= wall_bounce
+  is_in_corner = place.x != target.x and place.y != target.y
+  if is_in_corner and @tracking == :whole_line { velocity *= wall_bounce }
   @bumps.push(Bump { obstacle: :wall, place, speed: velocity.length() })
   place
 }

@@ -24,6 +24,19 @@ test "a tile that's crossed on the way to the wall and back is crossed twice" {
   expect slide.bumps.map(bump => bump.obstacle) == [:wall]
 }
 
+test "a bank off two walls slows a puck twice, even if it meets both in one tick" {
+  ends =
+    [93, 94, 95].map(power => played(patched([]), [puck_at(0, 4, 8)], 243, power).pucks[0].position)
+  expect ends[0].x < ends[1].x < ends[2].x < ends[0].x + 0.3
+}
+
+test "a shot from an old save still skips a corner, and is slowed once by two walls" {
+  skip = Shot { puck: 0, heading: 281, power: 95, tracking: :ticks_only }
+  expect Arena.rafts.opening(:red).slide(skip).finished().pucks[0].cell() == 52
+  bank = Shot { puck: 0, heading: 243, power: 94, tracking: :ticks_only }
+  expect Slide(patched([]), [puck_at(0, 4, 8)], bank).finished().pucks[0].cell() == 65
+}
+
 test "a puck that's hit full on takes over the slide, and wears the floor too" {
   slide = played(patched([]), [puck_at(0, 0, 0), puck_at(1, 3, 0)], 90, 25)
   expect slide.pucks.map(puck => puck.cell()) == [2, 6]
