@@ -49,6 +49,8 @@ pub fn Floor.worn(self, crossings: [Cell]) -> Floor {
     }
   }
 
+  claim result.tile_count() == @tile_count()
+
   var tiles = copy @tiles
   for cell in crossings {
     if tiles[cell] is some(strength) { tiles[cell] = max(0, strength - 1) }
@@ -143,6 +145,9 @@ pub fn Floor.falls(self) -> List<Fall> {
     result.any(fall => fall.cell == cell) == (@has_tile(cell) and not @collapsed().has_tile(cell))
   }
 
+  claim every fall in result { (fall.cause != :cut_off) == @cracks_at(fall.cell) }
+  claim result.size == @tile_count() - @collapsed().tile_count()
+
   cracks = flood(@broken(), @brittle())
   left = @collapsed()
   var falls = List<Fall>()
@@ -151,6 +156,10 @@ pub fn Floor.falls(self) -> List<Fall> {
       falls.any(fall => fall.cell == other)
         == (other < cell and @has_tile(other) and not left.has_tile(other))
     }
+
+    invariant falls.size
+      == @tiles[..cell].count(tile => tile is not none)
+        - left.tiles[..cell].count(tile => tile is not none)
 
     if @has_tile(cell) and not left.has_tile(cell) {
       falls.push(Fall {

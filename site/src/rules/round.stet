@@ -43,6 +43,12 @@ pub type Round {
 }
 
 pub fn Round.new(setup: Setup) -> Round {
+  claim result.setup == setup and result.reports.is_empty()
+  claim match setup {
+    :duel(duel) => identical(result.game, duel.arena.opening(duel.first))
+    :trick(trick) => identical(result.game, trick.opening())
+  }
+
   game = match setup {
     :duel(duel) => duel.arena.opening(duel.first)
     :trick(trick) => trick.opening()
@@ -58,8 +64,17 @@ pub fn Round.replayed(setup: Setup, shots: [Shot]) -> Round {
   round
 }
 
+pub spec fn Round.has_used_its_one_shot(self) -> Bool {
+  @setup is not :duel(_) and @reports.size >= 1
+}
+
 // A trick is over after its one shot, whether or not that won.
 pub fn Round.is_over(self) -> Bool {
+  claim result
+    == (@has_used_its_one_shot() or any team: Team {
+      every puck in @game.pucks { puck.team == team }
+    })
+
   @game.outcome() is not none or (@setup is :trick(_) and not @reports.is_empty())
 }
 
@@ -69,11 +84,26 @@ pub fn Round.has_human_winner(self) -> Bool {
 }
 
 pub fn Round.solved_trick(self) -> Trick? {
+  claim every trick: Trick {
+    (result == trick)
+      == (@setup == :trick(trick)
+        and @game.pucks.size > 0
+        and every puck in @game.pucks { puck.team == :red })
+  }
+
   if @setup is :trick(trick) and @game.outcome() == :won(:red) { trick } else { none }
 }
 
 // The level that's to take the next shot, if that's the computer's to take.
 pub fn Round.computer_to_play(self) -> Level? {
+  claim every level: Level {
+    (result == level)
+      == (@game.turn != :red
+        and not @is_over()
+        and @setup is :duel(duel)
+        and duel.computer == level)
+  }
+
   if @setup is :duel(duel) and @game.turn == :gold and not @is_over() {
     duel.computer
   } else {
@@ -84,13 +114,38 @@ pub fn Round.computer_to_play(self) -> Level? {
 // This is none if the shot isn't allowed.
 pub fn Round.after(self, shot: Shot) -> Round? {
   claim if @is_over() { result is none }
+
+  // A round takes every shot that the game allows, and its next game is the one that the rules
+  // give.
+  claim (result is not none)
+    == (not @has_used_its_one_shot()
+      and (any puck in @game.pucks { puck.id == shot.puck and puck.team == @game.turn })
+      and any puck in @game.pucks { puck.team != @game.turn })
+  claim if result is some(round) {
+    identical(some(round.game), @game.after(shot)) and round.setup == @setup
+  }
+
   claim if result is some(round) {
     round.game.turn != @game.turn and round.reports.size == @reports.size + 1
+  }
+
+  // The list of shots gains this one, with the tiles and the pucks that it really took.
+  claim if result is some(round) {
+    round.reports[..@reports.size] == @reports
+      and round.reports.last() is some(report)
+      and report.shot == shot
+      and report.team == @game.turn
+      and report.crumbled + report.cut_off
+        == @game.floor.tile_count() - round.game.floor.tile_count()
+      and every team: Team {
+        report.lost_by(team) == @game.count(team) - round.game.count(team)
+      }
   }
 
   if @is_over() { return none }
   next = try @game.after(shot)
   falls = @game.slide(shot).finished().worn_floor().falls()
+  prove falls.size == @game.floor.tile_count() - next.floor.tile_count()
   report = Report {
     shot,
     team: @game.turn,
