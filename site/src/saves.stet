@@ -25,14 +25,12 @@ pub live is_muted = @saved.value.is_muted
 
 pub fn toggle_sound() { @saved.change(it => it.is_muted = not it.is_muted) }
 
-pub fn round() -> Round {
-  Round.replayed(@saved.value.setup, @saved.value.shots.map(it => it.shot()))
-}
+pub fn round() -> Round { Round.replayed(@saved.value.setup, @saved.value.shots) }
 
 pub fn keep(latest: Round) {
   @saved.change(it => {
     it.setup = latest.setup
-    it.shots = latest.reports.map(report => SavedShot(report.shot))
+    it.shots = latest.saved_shots()
     if latest.setup is :duel(duel) { it.last_duel = Duel { ..duel, first: :red } }
     if latest.solved_trick() is some(trick) and not it.solved.has(trick) { it.solved.push(trick) }
   })

@@ -4,8 +4,11 @@ import ./arena { Arena }
 import ./computer { Level }
 import ./game { Game }
 import ./puck { Team }
+import ./saved_shot { SavedShot }
 import ./slide { Shot }
 import ./trick { Trick }
+
+part proofs/round
 
 // The computer, if there is one, plays Gold.
 pub data Duel { arena: Arena = :well, computer: Level? = :gentle, first: Team = :red }
@@ -13,6 +16,13 @@ Duel is Json
 
 pub type Setup = duel(Duel) | trick(Trick)
 Setup is Json
+
+pub fn Setup.opening(self) -> Game {
+  match self {
+    :duel(duel) => duel.arena.opening(duel.first)
+    :trick(trick) => trick.opening()
+  }
+}
 
 // In a duel, the players take it in turns to go first.
 pub fn Setup.rematch(self) -> Setup {
@@ -41,26 +51,47 @@ pub type Round {
   pub readonly game: Game,
   pub readonly reports: List<Report>,
 }
+  // The game is always the one that the shots so far lead to.
+  claim identical(played(@setup, @reports.map(report => report.shot)), some(@game))
+  claim @setup is :duel(_) or @reports.size <= 1
+
+// The game after all of these shots, or none if one of them isn't allowed.
+pub spec fn played(setup: Setup, shots: [Shot]) -> Game? {
+  last = shots.last() else return opened(setup)
+  (try played(setup, shots[..shots.size - 1])).after(last)
+}
+
+// To a proof, this is none if the opening's picture can't be read, so it needn't read them all.
+fn opened(setup: Setup) -> Game? { setup.opening() }
 
 pub fn Round.new(setup: Setup) -> Round {
   claim result.setup == setup and result.reports.is_empty()
-  claim match setup {
-    :duel(duel) => identical(result.game, duel.arena.opening(duel.first))
-    :trick(trick) => identical(result.game, trick.opening())
-  }
 
-  game = match setup {
-    :duel(duel) => duel.arena.opening(duel.first)
-    :trick(trick) => trick.opening()
-  }
-
-  Round { setup, game, reports: [] }
+  Round { setup, game: setup.opening(), reports: [] }
 }
 
+pub fn Round.saved_shots(self) -> List<SavedShot> { @reports.map(report => SavedShot(report.shot)) }
+
 // The round after as many of these shots as are allowed.
-pub fn Round.replayed(setup: Setup, shots: [Shot]) -> Round {
+pub fn Round.replayed(setup: Setup, saved: [SavedShot]) -> Round {
+  // Replaying what any round saved gives that round's game, with none of its shots taken back.
+  claim every kept: Round {
+    if kept.setup == setup and kept.saved_shots() == saved {
+      identical(result.game, kept.game)
+        and result.setup == setup
+        and result.reports.size == kept.reports.size
+    }
+  }
+
+  shots = saved.map(it => it.shot())
   var round = Round(setup)
-  for shot in shots { round = round.after(shot) else break }
+  for done, shot in shots {
+    invariant round.setup == setup and round.reports.map(report => report.shot) == shots[..done]
+
+    proof refusal_is_final(setup, shots, done + 1)
+    round = round.after(shot) else break
+  }
+
   round
 }
 
@@ -155,5 +186,8 @@ pub fn Round.after(self, shot: Shot) -> Round? {
     gold_lost: @game.count(:gold) - next.count(:gold),
   }
 
-  Round { setup: @setup, game: next, reports: copy @reports + [report] }
+  reports = copy @reports + [report]
+  prove reports.map(it => it.shot) == @reports.map(it => it.shot) + [shot]
+  proof one_more_shot(@setup, @reports.map(it => it.shot), shot, @game)
+  Round { setup: @setup, game: next, reports }
 }
