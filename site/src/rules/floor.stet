@@ -65,11 +65,32 @@ pub fn Floor.is_on_rim(self, cell: Cell) -> Bool {
   neighbors(cell).any(other => not @has_tile(other))
 }
 
-fn Floor.broken(self) -> Mask { @tiles.map(tile => tile is none or tile == 0) }
-fn Floor.brittle(self) -> Mask { @tiles.map(tile => tile == brittle) }
-fn Floor.standing(self) -> Mask { @tiles.map(tile => tile is not none) }
+// The collapse and its claims both use these four masks, so each has a claim of its own.
+fn Floor.broken(self) -> Mask {
+  claim every cell: Cell {
+    result[cell] == not (@tiles[cell] is some(strength) and strength > 0)
+  }
+
+  @tiles.map(tile => tile is none or tile == 0)
+}
+
+fn Floor.brittle(self) -> Mask {
+  claim every cell: Cell { result[cell] == (@tiles[cell] == 1) }
+
+  @tiles.map(tile => tile == brittle)
+}
+
+fn Floor.standing(self) -> Mask {
+  claim every cell: Cell { result[cell] == @has_tile(cell) }
+
+  @tiles.map(tile => tile is not none)
+}
 
 fn Floor.anchors(self) -> Mask {
+  claim every cell: Cell {
+    result[cell] == (@tiles[cell] is not none and neighbors(cell).size < 4)
+  }
+
   List.filled_by(cell_count, cell => touches_wall(cell) and @has_tile(cell))
 }
 

@@ -5,11 +5,18 @@ pub const cell_count = side * side
 
 pub type Cell = Int where 0 <= it < cell_count
 
-pub fn cell_at(column: Int, row: Int) -> Cell { row * side + column }
+pub fn cell_at(column: Int, row: Int) -> Cell {
+  claim if 0 <= column < side { column_of(result) == column and row_of(result) == row }
+
+  row * side + column
+}
+
 pub fn column_of(cell: Cell) -> Int { cell % side }
 pub fn row_of(cell: Cell) -> Int { cell / side }
 
 pub fn touches_wall(cell: Cell) -> Bool {
+  claim result == (neighbors(cell).size < 4)
+
   column_of(cell) == 0
     or column_of(cell) == side - 1
     or row_of(cell) == 0

@@ -15,10 +15,30 @@ pub fn Team.rival(self) -> Team {
 pub data Puck { key id: Int, team: Team, position: Vector }
 
 // A puck stands on the one tile that's under its center.
-pub fn Puck.cell(self) -> Cell { cell_under(@position) }
+pub fn Puck.cell(self) -> Cell {
+  claim if 0.0 <= @position.x < F64(side) and 0.0 <= @position.y < F64(side) {
+    F64(column_of(result)) <= @position.x < F64(column_of(result) + 1)
+      and F64(row_of(result)) <= @position.y < F64(row_of(result) + 1)
+  }
 
-pub fn cell_under(point: Vector) -> Cell {
-  cell_at(point.x.floor().to_int_clamped(0, side - 1), point.y.floor().to_int_clamped(0, side - 1))
+  cell_under(@position)
+}
+
+pub fn cell_under(point: Vector) -> Cell { cell_at(band_of(point.x), band_of(point.y)) }
+
+// The column that an x is in, or the row that a y is in.
+fn band_of(coordinate: F64) -> Int {
+  claim 0 <= result < side
+  claim if 0.0 <= coordinate < F64(side) { F64(result) <= coordinate < F64(result + 1) }
+
+  whole = coordinate.floor()
+  band = whole.to_int_clamped(0, side - 1)
+  prove if 0.0 <= coordinate < 11.0 { 0.0 <= whole <= 10.0 }
+  prove if 0.0 <= coordinate < 11.0 { whole <= coordinate }
+  prove if 0.0 <= coordinate < 11.0 { F64(band) == whole } by { cases band }
+  prove if 0.0 <= coordinate < 11.0 { F64(band) <= coordinate } by { cases band }
+  prove if 0.0 <= coordinate < 11.0 { coordinate < F64(band + 1) } by { cases band }
+  band
 }
 
 pub fn center_of(cell: Cell) -> Vector {
@@ -27,6 +47,10 @@ pub fn center_of(cell: Cell) -> Vector {
 
 // Puts a puck in the middle of each of these cells.
 pub fn set_out(red: [Cell], gold: [Cell]) -> List<Puck> {
+  // No two pucks share an id, so a shot can't strike a rival's along with the player's own.
+  claim result.size == red.size + gold.size
+  claim every i, puck in result { puck.id == i and (puck.team == :red) == (i < red.size) }
+
   var pucks = List<Puck>()
   for id, cell in red + gold {
     pucks.push(Puck {
