@@ -42,7 +42,12 @@ pub fn Game.allows(self, shot: Shot) -> Bool {
 }
 
 // A shot at the moment that it's struck.
-pub fn Game.slide(self, shot: Shot) -> Slide { Slide(@floor, @pucks, shot) }
+pub fn Game.slide(self, shot: Shot) -> Slide {
+  claim result.floor == @floor and identical(result.pucks, @pucks) and result.crossings.is_empty()
+  claim every i, puck in @pucks { puck.id == shot.puck or result.velocities[i].is_zero() }
+
+  Slide(@floor, @pucks, shot)
+}
 
 // The game after a shot, or none if that shot isn't allowed.
 pub fn Game.after(self, shot: Shot) -> Game? {
@@ -59,6 +64,16 @@ pub fn Game.after(self, shot: Shot) -> Game? {
       next.pucks,
       @slide(shot).finished().pucks.filter(puck => next.floor.has_tile(puck.cell())),
     )
+  }
+
+  // Each tile that's left has lost one for each time that a puck slid off it, and no more.
+  claim if result is some(next) {
+    every cell: Cell {
+      if next.floor.tiles[cell] is some(now) {
+        @floor.tiles[cell]
+          == now + @slide(shot).finished().tracks.sum(track => track.times_left(cell))
+      }
+    }
   }
 
   // The hole only grows, no tile gets stronger, and nobody gains a puck.

@@ -28,6 +28,11 @@ pub spec fn share_edge(a: Cell, b: Cell) -> Bool {
   (column_of(a) - column_of(b)).abs() + (row_of(a) - row_of(b)).abs() == 1
 }
 
+// Whether two cells are the same, or meet at an edge or a corner.
+pub fn are_touching(a: Cell, b: Cell) -> Bool {
+  (column_of(a) - column_of(b)).abs() <= 1 and (row_of(a) - row_of(b)).abs() <= 1
+}
+
 pub fn neighbors(cell: Cell) -> List<Cell> {
   claim every other: Cell { result.has(other) == share_edge(cell, other) }
 

@@ -1,7 +1,7 @@
 // How pucks slide, bounce and knock each other. A slide goes in fixed ticks, so a shot always turns
 // out the same, whether it's being played, forecast or watched at any frame rate.
 import ./floor { Floor }
-import ./grid { Cell, side }
+import ./grid { Cell, are_touching, side }
 import ./puck { Puck, cell_under, radius }
 import ./vector { Vector }
 
@@ -38,19 +38,55 @@ pub data Shot { puck: Int, heading: Heading, power: Power, tracking: Tracking = 
 pub type Obstacle = wall | puck(id: Int)
 pub data Bump { obstacle: Obstacle, place: Vector, speed: F64 }
 
+// The cells that a puck has been on, from where it began to where it is.
+pub spec data Track { cells: List<Cell> }
+
+// It goes a cell at a time, and never goes on from a hole.
+pub spec fn Track.is_unbroken(self, floor: Floor) -> Bool {
+  @cells.size > 0 and every i in 1..@cells.size {
+    floor.has_tile(@cells[i - 1])
+      and @cells[i] != @cells[i - 1]
+      and are_touching(@cells[i - 1], @cells[i])
+  }
+}
+
+pub spec fn Track.times_left(self, cell: Cell) -> Int {
+  @cells.count(it => it == cell) - if @cells.last() == cell { 1 } else { 0 }
+}
+
 // The floor doesn't change while pucks slide. A puck that has gone over an edge stays in the list,
 // where it fell.
 pub type Slide {
-  floor: Floor,
+  pub readonly floor: Floor,
   tracking: Tracking,
   pub readonly pucks: List<Puck>,
   pub readonly velocities: List<Vector>,
   pub readonly crossings: List<Cell> = [],
   pub readonly bumps: List<Bump> = [],
   pub readonly ticks: Int = 0,
+  pub readonly tracks: ProofOnly<List<Track>>,
 }
+  claim @velocities.size == @pucks.size and @tracks.size == @pucks.size
+
+  // A puck that's over a hole has stopped.
+  claim every i in 0..@pucks.size {
+    @velocities[i].is_zero() or @floor.has_tile(@pucks[i].cell())
+  }
+
+  // Each puck came to where it is by way of tiles, and each tile that it left is one crossing.
+  claim every i in 0..@pucks.size {
+    @tracks[i].is_unbroken(@floor) and @tracks[i].cells.last() == @pucks[i].cell()
+  }
+  claim every cell: Cell {
+    @crossings.count(it => it == cell) == @tracks.sum(track => track.times_left(cell))
+  }
 
 pub fn Slide.new(floor: Floor, pucks: [Puck], shot: Shot) -> Slide {
+  require pucks.all(puck => puck.id != shot.puck or floor.has_tile(puck.cell()))
+  claim result.floor == floor and identical(result.pucks, pucks) and result.crossings.is_empty()
+  claim every i, puck in pucks { result.tracks[i].cells == [puck.cell()] }
+  claim every i, puck in pucks { puck.id == shot.puck or result.velocities[i].is_zero() }
+
   distance = longest_slide * F64(shot.power) / F64(full_power)
   launch = Vector.heading(shot.heading) * (2.0 * friction * distance).sqrt()
   Slide {
@@ -58,6 +94,7 @@ pub fn Slide.new(floor: Floor, pucks: [Puck], shot: Shot) -> Slide {
     tracking: shot.tracking,
     pucks,
     velocities: pucks.map(puck => if puck.id == shot.puck { launch } else { Vector {} }),
+    tracks: proof_only(pucks.map(puck => Track { cells: [puck.cell()] })),
   }
 }
 
@@ -67,6 +104,8 @@ pub fn Slide.is_over(self) -> Bool { @velocities.all(velocity => velocity.is_zer
 
 pub fn Slide.finished(take self) -> Slide {
   claim are_same_pucks(result.pucks, old @pucks)
+  claim result.is_over() and result.floor == old @floor
+  claim have_same_starts(result.tracks, old @tracks)
 
   var slide = self
   while not slide.is_over() { slide.tick() }
@@ -79,8 +118,14 @@ pub spec fn are_same_pucks(now: [Puck], before: [Puck]) -> Bool {
     and every i in 0..now.size { now[i].id == before[i].id and now[i].team == before[i].team }
 }
 
+pub spec fn have_same_starts(now: [Track], before: [Track]) -> Bool {
+  now.size == before.size
+    and every i in 0..now.size { now[i].cells.first() == before[i].cells.first() }
+}
+
 pub fn Slide.tick(edit self) {
   claim are_same_pucks(@pucks, old @pucks)
+  claim @floor == old @floor and have_same_starts(@tracks, old @tracks)
 
   for index in 0..@pucks.size {
     if @velocities[index].is_zero() { continue }
@@ -96,6 +141,9 @@ pub fn Slide.tick(edit self) {
 
 // If two pucks are about to touch, they trade speed along the line between their centers.
 fn Slide.knock(edit self, index: Int, other: Int) {
+  proved require 0 <= index < @pucks.size and @floor.has_tile(@pucks[index].cell())
+  claim identical(self, Slide { ..old self, velocities: @velocities, bumps: @bumps })
+
   gap = @pucks[other].position - @pucks[index].position
   closing = @velocities[index] - @velocities[other]
   seconds = seconds_to_touch(gap, closing) else return
@@ -121,6 +169,10 @@ fn seconds_to_touch(gap: Vector, closing: Vector) -> F64? {
 }
 
 fn Slide.glide(edit self, index: Int) {
+  proved require 0 <= index < @pucks.size and @floor.has_tile(@pucks[index].cell())
+  claim are_same_pucks(@pucks, old @pucks)
+  claim @floor == old @floor and have_same_starts(@tracks, old @tracks)
+
   from = @pucks[index].position
   to = @rebound(index, from + @velocities[index] * tick_seconds)
   speed = @velocities[index].length()
@@ -138,9 +190,22 @@ fn Slide.glide(edit self, index: Int) {
 
 // A puck has crossed a tile each time that its center leaves it.
 fn Slide.move(edit self, index: Int, to: Vector) {
+  proved require 0 <= index < @pucks.size and @floor.has_tile(@pucks[index].cell())
+
+  // Even at full power, a tick takes a puck less than a tenth of a tile.
+  require are_touching(@pucks[index].cell(), cell_under(to))
+
   left = @pucks[index].cell()
   @pucks[index].position = to
-  if cell_under(to) != left { @crossings.push(left) }
+  if cell_under(to) != left {
+    @crossings.push(left)
+    @tracks = proof_only(
+      @tracks[..index]
+        + [Track { cells: @tracks[index].cells + [cell_under(to)] }]
+        + @tracks[index + 1..]
+    )
+  }
+
   if not @floor.has_tile(cell_under(to)) { @velocities[index] = Vector {} }
 }
 
@@ -162,6 +227,9 @@ fn share_before_edge(from: F64, to: F64) -> F64? {
 
 // Where a puck that's bound for `target` gets to, once the wall has turned it back.
 fn Slide.rebound(edit self, index: Int, target: Vector) -> Vector {
+  proved require 0 <= index < @pucks.size and @floor.has_tile(@pucks[index].cell())
+  claim identical(self, Slide { ..old self, velocities: @velocities, bumps: @bumps })
+
   place = Vector { x: mirrored(target.x), y: mirrored(target.y) }
   if place == target { return target }
 
