@@ -1,3 +1,6 @@
+import ./puck { center_of }
+import ./vector { Vector }
+
 test "a game opens with four pucks each, and one small hole" (arena: Arena, first: Team) {
   game = arena.opening(first)
   expect game.count(:red) == 4 and game.count(:gold) == 4 and game.turn == first
@@ -23,4 +26,13 @@ test "on the plain floors, every other tile outlasts the rim" {
 test "neither end of a floor is better than the other" (arena: Arena) {
   tiles = arena.opening(:red).floor.tiles
   expect tiles == tiles.reversed()
+}
+
+test "every puck starts in the middle of a tile of its own, across from a rival's" {
+  pucks = each(Arena.all).opening(each(Team.all)).pucks
+  expect Set.of(pucks.map(puck => puck.cell())).size == 8
+  for i in 0..4 {
+    expect pucks[i].position == center_of(pucks[i].cell())
+    expect pucks[i].position + pucks[i + 4].position == Vector { x: 11.0, y: 11.0 }
+  }
 }

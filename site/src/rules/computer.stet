@@ -19,10 +19,12 @@ const finalists = 5
 data Rated { shot: Shot, score: F64 }
 
 // The search goes a few shots at a time, so that the page can draw in between.
-pub type Search { game: Game, level: Level, rng: Rng, rated: List<Rated> = [] }
+pub type Search { pub readonly game: Game, level: Level, rng: Rng, rated: List<Rated> = [] }
+  claim every rated in @rated { @game.allows(rated.shot) }
 
 pub fn Search.new(game: Game, level: Level, seed: Int) -> Search {
   require game.outcome() is none
+  claim identical(result.game, game)
 
   Search { game, level, rng: random.new(seed) }
 }
@@ -30,6 +32,8 @@ pub fn Search.new(game: Game, level: Level, seed: Int) -> Search {
 pub fn Search.is_done(self) -> Bool { @rated.size >= @level.tries }
 
 pub fn Search.consider(edit self, count: Int) {
+  claim identical(@game, old @game)
+
   for _ in 0..min(count, @level.tries - @rated.size) {
     shot = imagine(@game, edit @rng)
     @rated.push(Rated { shot, score: score(@game, shot) })
@@ -38,6 +42,9 @@ pub fn Search.consider(edit self, count: Int) {
 
 // Of the best few shots, this takes the one that suffers least from a wobble.
 pub fn Search.choice(edit self) -> Shot {
+  // The page would wait forever on a shot that the game refused.
+  claim identical(@game, old @game) and @game.allows(result)
+
   wobble = @level.wobble
   @rated.sort_by(rated => -rated.score)
   best = @rated[..min(finalists, @rated.size)].max_by(rated => {

@@ -2,7 +2,9 @@
 import ./floor { Floor }
 import ./grid { Cell }
 import ./puck { Puck, Team }
-import ./slide { Shot, Slide }
+import ./slide { Shot, Slide, are_apart }
+
+part proofs/game
 
 pub type Outcome = won(Team) | draw
 
@@ -76,6 +78,9 @@ pub fn Game.after(self, shot: Shot) -> Game? {
     }
   }
 
+  // No shot leaves one puck on top of another.
+  claim if result is some(next) and are_apart(@pucks, @floor) { are_apart(next.pucks, next.floor) }
+
   // The hole only grows, no tile gets stronger, and nobody gains a puck.
   claim if result is some(next) {
     every cell: Cell {
@@ -95,5 +100,15 @@ pub fn Game.after(self, shot: Shot) -> Game? {
 
   if not @allows(shot) { return none }
   slide = @slide(shot).finished()
-  Game(@floor.worn(slide.crossings), slide.pucks, @turn.rival())
+  next = Game(@floor.worn(slide.crossings), slide.pucks, @turn.rival())
+
+  // These steps keep the search short.
+  prove every cell: Cell {
+    if next.floor.tiles[cell] is some(now) {
+      @floor.tiles[cell] == now + slide.crossings.count(it => it == cell)
+    }
+  }
+
+  proof survivors_stay_apart(slide.pucks, @floor, next.floor)
+  next
 }

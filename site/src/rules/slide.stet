@@ -106,6 +106,7 @@ pub fn Slide.finished(take self) -> Slide {
   claim are_same_pucks(result.pucks, old @pucks)
   claim result.is_over() and result.floor == old @floor
   claim have_same_starts(result.tracks, old @tracks)
+  claim if are_apart(old @pucks, old @floor) { are_apart(result.pucks, result.floor) }
 
   var slide = self
   while not slide.is_over() { slide.tick() }
@@ -123,8 +124,26 @@ pub spec fn have_same_starts(now: [Track], before: [Track]) -> Bool {
     and every i in 0..now.size { now[i].cells.first() == before[i].cells.first() }
 }
 
+// No two pucks that are standing overlap.
+pub spec fn are_apart(pucks: [Puck], floor: Floor) -> Bool {
+  every a in pucks {
+    every b in pucks {
+      if a.id != b.id and floor.has_tile(a.cell()) and floor.has_tile(b.cell()) {
+        not (reaches_into(a, b) and reaches_into(b, a))
+      }
+    }
+  }
+}
+
+// Pucks overlap if their centers are less than a puck's width apart.
+pub spec fn reaches_into(a: Puck, b: Puck) -> Bool {
+  (across, down) = (a.position.x - b.position.x, a.position.y - b.position.y)
+  across * across + down * down < 0.76 * 0.76
+}
+
 pub fn Slide.tick(edit self) {
   claim are_same_pucks(@pucks, old @pucks)
+  claim if are_apart(old @pucks, @floor) { are_apart(@pucks, @floor) }
   claim @floor == old @floor and have_same_starts(@tracks, old @tracks)
 
   for index in 0..@pucks.size {
@@ -172,6 +191,7 @@ fn Slide.glide(edit self, index: Int) {
   proved require 0 <= index < @pucks.size and @floor.has_tile(@pucks[index].cell())
   claim are_same_pucks(@pucks, old @pucks)
   claim @floor == old @floor and have_same_starts(@tracks, old @tracks)
+  claim if are_apart(old @pucks, @floor) { are_apart(@pucks, @floor) }
 
   from = @pucks[index].position
   to = @rebound(index, from + @velocities[index] * tick_seconds)
