@@ -31,7 +31,9 @@ pub fn Forecast.new(game: Game, shot: Shot) -> Forecast {
     :stops
   }
 
-  banks = slide.bumps.filter(bump => bump.obstacle == :wall).map(bump => bump.place)
+  // A bank that comes after the hit, in the same tick, may be the other puck's.
+  bank_count = slide.bumps.find_where(bump => bump.obstacle != :wall) else slide.bumps.size
+  banks = slide.bumps[..bank_count].map(bump => bump.place)
   path = [game.pucks[shooter].position] + banks + [puck.position]
   Forecast { path, end: puck.position, ending, crossed: slide.crossings, doomed }
 }

@@ -1,6 +1,7 @@
 import ./arena { Arena }
 import ./floor { patched }
 import ./helpers { puck_at }
+import ./puck { Puck }
 import ./slide { Heading, Power }
 
 test "a forecast follows a bank shot, and stops at the first puck" {
@@ -9,6 +10,13 @@ test "a forecast follows a bank shot, and stops at the first puck" {
   expect forecast.path.map(place => place.x.round()) == [2.0, 0.0, 4.0]
   expect forecast.crossed == [1, 0, 1, 2]
   expect forecast.ending is :hits(place, direction) and place.x == 4.5 and direction.x > 0.99
+}
+
+test "a forecast's line doesn't take in the bank of a puck that's struck against the wall" {
+  by_the_wall = Puck { id: 1, team: :gold, position: Vector { x: 5.5, y: 0.4 } }
+  game = Game(patched([]), [puck_at(0, 5, 3), by_the_wall], :red)
+  forecast = Forecast(game, Shot { puck: 0, heading: 0, power: 100 })
+  expect forecast.path.map(place => place.y.floor()) == [3.0, 1.0]
 }
 
 test "a forecast warns of a puck that cuts away its own ground" {
@@ -28,7 +36,10 @@ test "what a forecast promises comes true" (arena: Arena, strokes: List<(u8, Hea
     next = game.after(shot) else panic("the shot was refused")
 
     expect forecast.doomed.all(cell => game.floor.has_tile(cell) and not next.floor.has_tile(cell))
+    crossings = game.slide(shot).finished().crossings
+    expect forecast.crossed == crossings[..forecast.crossed.size]
     if forecast.ending is not :hits(_, _) {
+      expect forecast.crossed == crossings
       expect game.floor.tile_count() - next.floor.tile_count() == forecast.doomed.size
       rest = next.pucks.first_where(puck => puck.id == shot.puck)?.position
       expect rest == if forecast.ending == :falls { none } else { forecast.end }
