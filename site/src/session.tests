@@ -1,5 +1,8 @@
-import test_tabs { becomes_true, css, role, wait }
+import random
+import test_tabs { BrowserTab, becomes_true, css, role, wait }
 import ./helpers { line_up, open_game, open_page, row, start_game, strike }
+import ./rules/arena { Arena }
+import ./rules/game { Game }
 
 with test_tabs
 
@@ -88,4 +91,61 @@ test "the computer plays a game to its end, and opens the rematch" {
 
   tab.click("Play again")
   expect becomes_true(30s, () => tab.texts(css("ol b")) == ["1. Gold"])
+}
+
+// The cells that have tiles, with their numbers, and then each standing puck with its place.
+fn shown(tab: BrowserTab) -> List<Text> {
+  var lines = List.filled_by(11, number => row(tab, number))
+  for id in 0..8 {
+    puck = "#board > .puck[data-id='{id}']"
+    if tab.count(css("{puck} text")) == 0 { continue }
+    lines.push(
+      "{tab.attribute(css(puck), "data-team") else ""} {tab.attribute(css(puck), "transform") else ""}"
+    )
+  }
+
+  lines
+}
+
+fn described(position: Game) -> List<Text> {
+  var lines = List<Text>()
+  for tiles in position.floor.tiles.chunks(11) {
+    lines.push(tiles.map(tile => if tile is some(strength) { "{strength}" } else { "." }).join(""))
+  }
+
+  for puck in position.pucks {
+    place = puck.position * 60.0
+    lines.push("{puck.team.name} translate({place.x.to_fixed(1)} {place.y.to_fixed(1)})")
+  }
+
+  lines
+}
+
+test "the page shows the game that the rules give, as each shot ends and after a reload" {
+  set_time_limit(120s)
+  arena = each(Arena.all)
+  var rng = random.new(Int(arena))
+  tab = open_game(floor: arena.label)
+  tab.set_frame_rate(rng.between(10, 30))
+  var position = arena.opening(:red)
+  for number in 1..=6 {
+    if position.outcome() is not none { break }
+    own = position.pucks.filter(puck => puck.team == position.turn)
+    pick = rng.below(own.size)
+    shot = Shot { puck: own[pick].id, heading: rng.below(360), power: rng.between(5, 100) }
+    position = position.after(shot) else panic("the shot was refused")
+    strike(tab, pick + 1, shot.heading, shot.power)
+
+    // The animation works out its own slide and collapse, and has to end where the rules do.
+    var last_frame = List<Text>()
+    while tab.count(css("ol li")) < number {
+      last_frame = shown(tab)
+      wait(240ms)
+    }
+
+    expect last_frame == described(position) and shown(tab) == described(position)
+  }
+
+  tab.reload()
+  expect shown(tab) == described(position)
 }
