@@ -131,8 +131,15 @@ test "the page shows the game that the rules give, as each shot ends and after a
   for number in 1..=6 {
     if position.outcome() is not none { break }
     own = position.pucks.filter(puck => puck.team == position.turn)
-    pick = rng.below(own.size)
-    shot = Shot { puck: own[pick].id, heading: rng.below(360), power: rng.between(5, 100) }
+
+    // On Rafts, this first shot clips a corner of the hole.
+    (pick, heading, power) = if number == 1 {
+      (0, 281, 95)
+    } else {
+      (rng.below(own.size), rng.below(360), rng.between(5, 100))
+    }
+
+    shot = Shot { puck: own[pick].id, heading, power }
     position = position.after(shot) else panic("the shot was refused")
     strike(tab, pick + 1, shot.heading, shot.power)
 
