@@ -39,6 +39,7 @@ pub fn flood(sources: Mask, open: Mask) -> Steps {
   proof sources_have_paths(sources, open)
   var done = 0
   while done < queue.size {
+    // All that's been reached has a path.
     invariant is_under_way(steps, queue, done, sources, open)
 
     cell = queue[done]
@@ -58,6 +59,7 @@ pub fn flood(sources: Mask, open: Mask) -> Steps {
     done += 1
   }
 
+  // And all that has a path has been reached.
   proof no_path_escapes(steps, sources, open)
   steps
 }

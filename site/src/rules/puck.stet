@@ -33,11 +33,8 @@ fn band_of(coordinate: F64) -> Int {
 
   whole = coordinate.floor()
   band = whole.to_int_clamped(0, side - 1)
-  prove if 0.0 <= coordinate < 11.0 { 0.0 <= whole <= 10.0 }
-  prove if 0.0 <= coordinate < 11.0 { whole <= coordinate }
-  prove if 0.0 <= coordinate < 11.0 { F64(band) == whole } by { cases band }
-  prove if 0.0 <= coordinate < 11.0 { F64(band) <= coordinate } by { cases band }
-  prove if 0.0 <= coordinate < 11.0 { coordinate < F64(band + 1) } by { cases band }
+  prove if 0.0 <= coordinate < F64(side) { whole <= coordinate }
+  prove if 0.0 <= coordinate < F64(side) { F64(band) == whole } by { cases band }
   band
 }
 

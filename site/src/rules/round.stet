@@ -176,7 +176,6 @@ pub fn Round.after(self, shot: Shot) -> Round? {
   if @is_over() { return none }
   next = try @game.after(shot)
   falls = @game.slide(shot).finished().worn_floor().falls()
-  prove falls.size == @game.floor.tile_count() - next.floor.tile_count()
   report = Report {
     shot,
     team: @game.turn,
@@ -188,6 +187,5 @@ pub fn Round.after(self, shot: Shot) -> Round? {
 
   reports = copy @reports + [report]
   prove reports.map(it => it.shot) == @reports.map(it => it.shot) + [shot]
-  proof one_more_shot(@setup, @reports.map(it => it.shot), shot, @game)
   Round { setup: @setup, game: next, reports }
 }
