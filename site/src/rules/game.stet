@@ -73,7 +73,7 @@ pub fn Game.after(self, shot: Shot) -> Game? {
     every cell: Cell {
       if next.floor.tiles[cell] is some(now) {
         @floor.tiles[cell]
-          == now + @slide(shot).finished().tracks.sum(track => track.times_left(cell))
+          == now + @slide(shot).finished().routes.sum(route => route.times_left(cell))
       }
     }
   }

@@ -39,10 +39,10 @@ pub type Obstacle = wall | puck(id: Int)
 pub data Bump { obstacle: Obstacle, place: Vector, speed: F64 }
 
 // The cells that a puck has been on, from where it began to where it is.
-pub spec data Track { cells: List<Cell> }
+pub spec data Route { cells: List<Cell> }
 
 // It goes a cell at a time, and never goes on from a hole.
-pub spec fn Track.is_unbroken(self, floor: Floor) -> Bool {
+pub spec fn Route.is_unbroken(self, floor: Floor) -> Bool {
   @cells.size > 0 and every i in 1..@cells.size {
     floor.has_tile(@cells[i - 1])
       and @cells[i] != @cells[i - 1]
@@ -50,7 +50,7 @@ pub spec fn Track.is_unbroken(self, floor: Floor) -> Bool {
   }
 }
 
-pub spec fn Track.times_left(self, cell: Cell) -> Int {
+pub spec fn Route.times_left(self, cell: Cell) -> Int {
   @cells.count(it => it == cell) - if @cells.last() == cell { 1 } else { 0 }
 }
 
@@ -64,9 +64,9 @@ pub type Slide {
   pub readonly crossings: List<Cell> = [],
   pub readonly bumps: List<Bump> = [],
   pub readonly ticks: Int = 0,
-  pub readonly tracks: ProofOnly<List<Track>>,
+  pub readonly routes: ProofOnly<List<Route>>,
 }
-  claim @velocities.size == @pucks.size and @tracks.size == @pucks.size
+  claim @velocities.size == @pucks.size and @routes.size == @pucks.size
 
   // A puck that's over a hole has stopped.
   claim every i in 0..@pucks.size {
@@ -75,16 +75,16 @@ pub type Slide {
 
   // Each puck came to where it is by way of tiles, and each tile that it left is one crossing.
   claim every i in 0..@pucks.size {
-    @tracks[i].is_unbroken(@floor) and @tracks[i].cells.last() == @pucks[i].cell()
+    @routes[i].is_unbroken(@floor) and @routes[i].cells.last() == @pucks[i].cell()
   }
   claim every cell: Cell {
-    @crossings.count(it => it == cell) == @tracks.sum(track => track.times_left(cell))
+    @crossings.count(it => it == cell) == @routes.sum(route => route.times_left(cell))
   }
 
 pub fn Slide.new(floor: Floor, pucks: [Puck], shot: Shot) -> Slide {
   require pucks.all(puck => puck.id != shot.puck or floor.has_tile(puck.cell()))
   claim result.floor == floor and identical(result.pucks, pucks) and result.crossings.is_empty()
-  claim every i, puck in pucks { result.tracks[i].cells == [puck.cell()] }
+  claim every i, puck in pucks { result.routes[i].cells == [puck.cell()] }
   claim every i, puck in pucks { puck.id == shot.puck or result.velocities[i].is_zero() }
 
   distance = longest_slide * F64(shot.power) / F64(full_power)
@@ -94,7 +94,7 @@ pub fn Slide.new(floor: Floor, pucks: [Puck], shot: Shot) -> Slide {
     tracking: shot.tracking,
     pucks,
     velocities: pucks.map(puck => if puck.id == shot.puck { launch } else { Vector {} }),
-    tracks: proof_only(pucks.map(puck => Track { cells: [puck.cell()] })),
+    routes: proof_only(pucks.map(puck => Route { cells: [puck.cell()] })),
   }
 }
 
@@ -105,7 +105,7 @@ pub fn Slide.is_over(self) -> Bool { @velocities.all(velocity => velocity.is_zer
 pub fn Slide.finished(take self) -> Slide {
   claim are_same_pucks(result.pucks, old @pucks)
   claim result.is_over() and result.floor == old @floor
-  claim have_same_starts(result.tracks, old @tracks)
+  claim have_same_starts(result.routes, old @routes)
   claim if are_apart(old @pucks, old @floor) { are_apart(result.pucks, result.floor) }
 
   var slide = self
@@ -119,7 +119,7 @@ pub spec fn are_same_pucks(now: [Puck], before: [Puck]) -> Bool {
     and every i in 0..now.size { now[i].id == before[i].id and now[i].team == before[i].team }
 }
 
-pub spec fn have_same_starts(now: [Track], before: [Track]) -> Bool {
+pub spec fn have_same_starts(now: [Route], before: [Route]) -> Bool {
   now.size == before.size
     and every i in 0..now.size { now[i].cells.first() == before[i].cells.first() }
 }
@@ -144,7 +144,7 @@ pub spec fn reaches_into(a: Puck, b: Puck) -> Bool {
 pub fn Slide.tick(edit self) {
   claim are_same_pucks(@pucks, old @pucks)
   claim if are_apart(old @pucks, @floor) { are_apart(@pucks, @floor) }
-  claim @floor == old @floor and have_same_starts(@tracks, old @tracks)
+  claim @floor == old @floor and have_same_starts(@routes, old @routes)
 
   for index in 0..@pucks.size {
     if @velocities[index].is_zero() { continue }
@@ -190,7 +190,7 @@ fn seconds_to_touch(gap: Vector, closing: Vector) -> F64? {
 fn Slide.glide(edit self, index: Int) {
   proved require 0 <= index < @pucks.size and @floor.has_tile(@pucks[index].cell())
   claim are_same_pucks(@pucks, old @pucks)
-  claim @floor == old @floor and have_same_starts(@tracks, old @tracks)
+  claim @floor == old @floor and have_same_starts(@routes, old @routes)
   claim if are_apart(old @pucks, @floor) { are_apart(@pucks, @floor) }
 
   from = @pucks[index].position
@@ -219,10 +219,10 @@ fn Slide.move(edit self, index: Int, to: Vector) {
   @pucks[index].position = to
   if cell_under(to) != left {
     @crossings.push(left)
-    @tracks = proof_only(
-      @tracks[..index]
-        + [Track { cells: @tracks[index].cells + [cell_under(to)] }]
-        + @tracks[index + 1..]
+    @routes = proof_only(
+      @routes[..index]
+        + [Route { cells: @routes[index].cells + [cell_under(to)] }]
+        + @routes[index + 1..]
     )
   }
 
