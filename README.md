@@ -40,29 +40,48 @@ Where the brief was silent, I decided these.
 
 These hold for every floor and every shot, for calls that return.
 
-- A tile loses exactly one for each crossing in a slide's list, down to 0. Making that list is only
-  tested.
+- A tile loses exactly one each time that a puck leaves it, down to 0. A puck that's over a hole has
+  stopped, and never goes on from it.
 - The tiles that crumble are exactly the 0s, and the 1s that are joined to a 0 or a hole through
   other 1s. The tiles that then drop are exactly those with no edge-connected path to the wall.
 - Between shots, every tile has such a path, no 0 stands, no 1 stands on a rim, and every puck is on
   a tile. A tile of 2 or more that touches the wall never falls.
-- A puck is lost exactly when there's no tile left where it stopped.
-- No tile comes back or gets stronger, and no puck appears or changes sides.
-- A shot is allowed exactly when it's of the player's own puck and the rival still has one, and it
-  passes the turn. A finished game or trick takes no more shots.
+- A puck is lost exactly when there's no tile left under its center where it stopped.
+- No tile comes back or gets stronger, no puck appears or changes sides, and pucks that start apart
+  never end up overlapping.
+- A round takes a shot exactly when it's of the player's own puck, the rival still has one, and it
+  isn't a trick's second. Its next game is the one that these rules give, with the turn passed.
 - A player has won exactly when there are pucks and all are theirs. It's a draw exactly when there
-  are none.
+  are none. A trick is solved exactly when Red has won it.
+- A shot's report has how many tiles fell in all, and how many pucks each side lost.
+- Replaying a round's saved shots gives back its game, in the same version of the program.
+- The computer is to play only on Gold's turn in a duel against it, and a shot that it chooses is
+  allowed.
 
-The proofs take as given which tiles touch the wall, and which tile a puck is on. Those are tested.
+Where the proofs stop:
+
+- They follow a puck from one place to the next. That each place is in the same cell as the last, or
+  in one that touches it, is checked on every move as the game runs. That those places lie on the
+  right line, and take in each corner that it clips, is only tested.
+- They don't show that a slide ends, or that a puck stays inside the wall.
+- They end at `Round`. That the page hands it the player's shot, and shows and saves the answer, is
+  only tested.
 
 ## What's only tested
 
-- The sliding: that pucks stop, never overlap, stay inside the wall and can't jump a hole, and that
-  the crossings match the line that a puck took.
+- The sliding. A lone puck is compared with a ruled line, at every heading and from drawn places,
+  slow and fast, through banks and into holes. In drawn crowds among holes, each puck's crossings are
+  compared with the line that it took, and all stay inside the wall and stop. The angle and the speed
+  of a knock have only fixed cases.
+- That old saves keep their positions. site/src/saved_games has two whole games on each floor, one
+  from before every corner counted and one from after. If a change to the sliding or a floor fails
+  that test, it would change players' games too. So keep the old behavior for the old shots, as
+  `Tracking` in rules/slide.stet does, and leave those files alone.
 - The opening positions, that every trick can be solved, and that the guide's forecast comes true.
-- The computer's play, and the figures in the list of shots.
+- How well the computer plays, and how a report splits the tiles into crumbled and cut off.
 - All that the page draws and does, including interrupted pulls, a new game in mid-shot, reloads and
-  damaged saves. The sounds are only tested to play without an error.
+  damaged saves. On each floor, the last frame of each of a few shots is compared with the rules'
+  answer. The sounds are only tested to play without an error.
 
 The collapse is also compared with a slow, plain version on random floors.
 
