@@ -103,6 +103,12 @@ pub fn Game.after(self, shot: Shot) -> Game? {
   next = Game(@floor.worn(slide.crossings), slide.pucks, @turn.rival())
 
   // These steps keep the search short.
+  spec worn = @floor.worn(slide.crossings)
+  prove every cell: Cell {
+    next.floor.tiles[cell] is none
+      or (next.floor.tiles[cell] == worn.tiles[cell] and next.floor.tiles[cell] != 0)
+  }
+
   prove every cell: Cell {
     if next.floor.tiles[cell] is some(now) {
       @floor.tiles[cell] == now + slide.crossings.count(it => it == cell)

@@ -212,21 +212,27 @@ fn Slide.glide(edit self, index: Int) {
 fn Slide.move(edit self, index: Int, to: Vector) {
   proved require 0 <= index < @pucks.size and @floor.has_tile(@pucks[index].cell())
 
-  // Even at full power, a tick takes a puck less than a tenth of a tile.
-  require are_touching(@pucks[index].cell(), cell_under(to))
-
-  left = @pucks[index].cell()
-  @pucks[index].position = to
-  if cell_under(to) != left {
-    @crossings.push(left)
-    @routes = proof_only(
-      @routes[..index]
-        + [Route { cells: @routes[index].cells + [cell_under(to)] }]
-        + @routes[index + 1..]
+  claim @floor == old @floor and have_same_starts(@routes, old @routes)
+  claim @pucks.size == old @pucks.size
+  claim every i in 0..@pucks.size {
+    identical(
+      @pucks[i],
+      if i == index { Puck { ..(old @pucks)[i], position: to } } else { (old @pucks)[i] },
     )
   }
 
-  if not @floor.has_tile(cell_under(to)) { @velocities[index] = Vector {} }
+  (left, entered) = (@pucks[index].cell(), cell_under(to))
+  @pucks[index].position = to
+  if entered == left { return }
+
+  // Even at full power, a tick takes a puck less than a tenth of a tile.
+  if not are_touching(left, entered) { panic("a puck jumped over a cell") }
+  @crossings.push(left)
+  @routes = proof_only(
+    @routes[..index] + [Route { cells: @routes[index].cells + [entered] }] + @routes[index + 1..]
+  )
+
+  if not @floor.has_tile(entered) { @velocities[index] = Vector {} }
 }
 
 // A short step into both another column and another row passes through a third cell on the way.
