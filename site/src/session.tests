@@ -144,13 +144,12 @@ test "the page shows the game that the rules give, as each shot ends and after a
     strike(tab, pick + 1, shot.heading, shot.power)
 
     // The animation works out its own slide and collapse, and has to end where the rules do.
-    var last_frame = List<Text>()
-    while tab.count(css("ol li")) < number {
-      last_frame = shown(tab)
-      wait(240ms)
-    }
+    expect becomes_true(5s, () => tab.count(css(".streak")) == 0)
+    expect becomes_true(10s, () => tab.count(css(".tiles .tile")) == position.floor.tile_count())
+    expect shown(tab) == described(position) and tab.count(css("ol li")) == number - 1
 
-    expect last_frame == described(position) and shown(tab) == described(position)
+    expect becomes_true(5s, () => tab.count(css("ol li")) == number)
+    expect shown(tab) == described(position)
   }
 
   tab.reload()
