@@ -113,6 +113,30 @@ test "two tabs each play their own game" {
   expect row(first, 8) == "53344344445"
 }
 
+test "the computer in an old tab doesn't save over the game that's been played since" {
+  old_tab = open_page()
+  strike(old_tab, 1, 270, 10)
+  old_tab.hide()
+  new_tab = open_game(floor: "Flagstones")
+  strike(new_tab, 1, 270, 10)
+  new_tab.close()
+  old_tab.show()
+  wait(10s)
+  expect row(open_page(), 8) == "53344344445"
+}
+
+test "a shot in an old tab doesn't take back the shots that have been played since" {
+  old_tab = open_game()
+  new_tab = open_page()
+  for heading in [270, 90] {
+    strike(new_tab, 1, heading, 10)
+    wait(3s)
+  }
+
+  strike(old_tab, 2, 0, 20)
+  expect open_page().texts(css("ol b")) == ["3. Red", "2. Gold", "1. Red"]
+}
+
 test "a damaged save, or one with a shot out of turn, opens a fresh floor" {
   tab = open_tab("/")
   text = each(
