@@ -1,5 +1,6 @@
+import random
 import test_tabs { BrowserTab, becomes_true, css, open_tab, role, wait }
-import ./helpers { open_game, open_page, open_trick, place_of, row, strike }
+import ./helpers { open_game, open_page, open_trick, place_of, row, start_game, strike }
 import ./rules/arena { Arena }
 import ./rules/slide { Tracking }
 
@@ -135,6 +136,59 @@ test "a shot in an old tab doesn't take back the shots that have been played sin
 
   strike(old_tab, 2, 0, 20)
   expect open_page().texts(css("ol b")) == ["3. Red", "2. Gold", "1. Red"]
+}
+
+// The save as far as its last shot, so a game that has gone on begins with what it was before.
+fn game_stored(tab: BrowserTab) -> Text {
+  (game, rest) = (tab.stored(:local, slot) else "").cut_text(`],"last_duel"`)
+  expect rest is not none
+  game
+}
+
+test "whatever three tabs do at once, only a new game takes back a shot, and they end up alike" {
+  set_time_limit(120s)
+  seed = each(0..4)
+  var rng = random.new(seed)
+  rival = ["A friend", "Gentle"][seed % 2]
+  tabs = [open_game(rival: rival), open_page(), open_page()]
+  for tab in tabs { tab.set_frame_rate(4) }
+  var game = game_stored(tabs[0]), is_hidden = [false; 3]
+  for _ in 0..20 {
+    number = rng.below(3)
+    tab = tabs[number]
+    if is_hidden[number] { tab.show() }
+    is_hidden[number] = false
+    match rng.below(10) {
+      0 => {
+        start_game(tab, rival: rival, floor: Arena.all[rng.below(4)].label)
+        game = game_stored(tab)
+        expect game.ends_with(`"shots":[`)
+      }
+      1 => tab.reload()
+      2 => {
+        tab.hide()
+        is_hidden[number] = true
+      }
+      else => if tab.is_enabled("Shoot") {
+        shots = tab.count(css("ol li"))
+        strike(tab, 1, rng.below(360), 10)
+        expect game_stored(tab).split_text("heading").list().size - 1 == shots + 1
+      }
+    }
+
+    wait([0ms, 500ms, 3s][rng.below(3)])
+    expect game_stored(tab).starts_with(game)
+    game = game_stored(tab)
+  }
+
+  for number, tab in tabs {
+    if is_hidden[number] { tab.show() }
+  }
+
+  wait(15s)
+  expect game_stored(tabs[0]).starts_with(game)
+  saved_position = position_shown(open_page())
+  for tab in tabs { expect position_shown(tab) == saved_position }
 }
 
 test "a damaged save, or one with a shot out of turn, opens a fresh floor" {
