@@ -35,6 +35,8 @@ Where the brief was silent, I decided these.
 - **A trick shot** is an extra, with its own floor and number of pucks, and allows one shot.
 - **A saved game keeps its position.** It's replayed from its shots. A shot that was saved before
   every corner counted is replayed as it was played, and the game goes on from there by these rules.
+- **A browser has one game,** which all of its tabs show. A shot from a tab that's behind is dropped,
+  and the tab catches up.
 
 ## What's proved
 

@@ -16,7 +16,33 @@ data Saved {
 
 Saved is Json
 
-live saved = storage.slot("the-hole-keeps-growing", Saved {})
+fn Saved.game(self) -> (Setup, List<SavedShot>) { (@setup, @shots) }
+
+live saved = storage.slot("the-hole-keeps-growing", Saved {}, on.outside_change: check_game())
+
+// The saved game, as this tab last read or wrote it.
+var known_game = @saved.value.game()
+
+// Whether another tab has saved a game since then.
+pub var is_behind = false
+
+// Another tab's change to the sound is no reason to drop this tab's game, and nor is a lost save.
+fn check_game() {
+  @is_behind = @saved.found is some(found) and found.game() != @known_game
+}
+
+fn note_game() {
+  @known_game = @saved.value.game()
+  @is_behind = false
+}
+
+// A tab that the browser has put to sleep doesn't hear of the others' saves.
+task read_on_waking {
+  loop {
+    await Window.wait_for(["focus", "visibilitychange"])
+    @saved.read_again()
+  }
+}
 
 // The choices that the next new game starts from.
 pub live last_duel = @saved.value.last_duel
@@ -27,11 +53,24 @@ pub fn toggle_sound() { @saved.change(it => it.is_muted = not it.is_muted) }
 
 pub fn round() -> Round { Round.replayed(@saved.value.setup, @saved.value.shots) }
 
-pub fn keep(latest: Round) {
+pub fn catch_up() -> Round {
+  note_game()
+  round()
+}
+
+// A new game replaces whatever is saved. One that has shots is refused if this tab is behind, since
+// it would erase what another tab has played.
+pub fn keep(latest: Round) -> Bool {
+  @saved.read_again()
+  if @is_behind and not latest.reports.is_empty() { return false }
+
   @saved.change(it => {
     it.setup = latest.setup
     it.shots = latest.saved_shots()
     if latest.setup is :duel(duel) { it.last_duel = Duel { ..duel, first: :red } }
     if latest.solved_trick() is some(trick) and not it.solved.has(trick) { it.solved.push(trick) }
   })
+
+  note_game()
+  true
 }

@@ -1,6 +1,6 @@
 import random
 import test_tabs { BrowserTab, becomes_true, css, open_tab, role, wait }
-import ./helpers { open_game, open_page, open_trick, place_of, row, start_game, strike }
+import ./helpers { line_up, open_game, open_page, open_trick, place_of, row, start_game, strike }
 import ./rules/arena { Arena }
 import ./rules/slide { Tracking }
 
@@ -104,14 +104,49 @@ test "solved tricks, and the choices for a game, are remembered" {
   expect tab.texts(css(".choice[aria-pressed=true] b")) == ["Sharp", "Lace"]
 }
 
-test "two tabs each play their own game" {
+test "a new game in one tab is the game in the others, which warn before they end it" {
   (first, second) = (open_game(), open_game(floor: "Flagstones"))
-  strike(first, 2, 0, 20)
   strike(second, 1, 270, 10)
   wait(4s)
-  expect row(first, 8) == "4333.223334" and row(second, 8) == "53344344445"
+  expect row(first, 8) == "53344344445" and row(second, 8) == "53344344445"
+  first.click("New game")
+  expect first.is_visible("This ends the game that you're playing.")
   first.reload()
   expect row(first, 8) == "53344344445"
+}
+
+test "a tab that slept through another's shot catches up, and doesn't save over it" {
+  tab = open_game()
+  later = `{"setup":{"duel":{"computer":null}},"shots":[{"puck":0,"heading":270,"power":10}],"is_muted":true}`
+  tab.store(:local, slot, later, is_heard: false)
+  if each(true, false) {
+    strike(tab, 2, 0, 20)
+  } else {
+    tab.hide()
+    tab.show()
+  }
+
+  wait(4s)
+  expect tab.stored(:local, slot) == later and row(tab, 8) == "42232223334"
+}
+
+test "a tab keeps its game and its aim when the sound is switched, or the save is lost" {
+  set_time_limit(120s)
+  tab = open_game()
+  strike(tab, 1, 270, 10)
+  wait(2s)
+  line_up(tab, 2, 123, 5)
+  match each("sound", "cleared", "damaged") {
+    "sound" => open_page().click("Sound")
+    "cleared" => tab.store(:local, slot, none)
+    else => tab.store(:local, slot, "\{oops")
+  }
+
+  tab.click("Sound")
+  wait(1s)
+  expect row(tab, 8) == "42232223334" and tab.texts(css(".figure")) == ["123°", "5%"]
+  tab.click("Shoot")
+  expect open_page().texts(css("ol b")) == ["2. Gold", "1. Red"]
 }
 
 test "the computer in an old tab doesn't save over the game that's been played since" {
@@ -209,6 +244,20 @@ test "the game goes on when nothing can be saved" {
   strike(tab, 2, 0, 20)
   wait(4s)
   expect row(tab, 5) == "3222..22223"
+}
+
+test "shots that couldn't be saved aren't taken back, and are saved once there's room" {
+  tab = open_game(floor: "Flagstones")
+  for number, is_full in [false, true, true, false] {
+    tab.set_storage_full(is_full)
+    strike(tab, 1, 90 + 180 * (number % 2), 5)
+    wait(2s)
+    tab.hide()
+    tab.show()
+    expect tab.count(css("ol li")) == number + 1
+  }
+
+  expect open_page().count(css("ol li")) == 4
 }
 
 test "the sound stays off once it's been turned off" {

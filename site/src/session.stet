@@ -31,7 +31,7 @@ pub action shoot(shot: Shot) {
   next = @round.after(shot) else return
 
   // Saving first means that a reload can't take back a shot that's going badly.
-  saves.keep(next)
+  if not saves.keep(next) { return }
   @last_shot = shot
   await playback.play(@game.slide(shot))
   playback.clear()
@@ -54,14 +54,25 @@ task take_computers_turn {
   shoot(@computers_shot.take() else return)
 }
 
+// A browser keeps one game, so every tab shows that one, once its own shot has played out.
+task follow_other_tabs {
+  run while saves.is_behind and not shoot.running
+
+  switch_to(saves.catch_up())
+}
+
 pub fn start(setup: Setup) {
+  switch_to(Round(setup))
+  _ = saves.keep(@round)
+  Window.focus("board")
+}
+
+fn switch_to(take next: Round) {
   shoot.stop()
   playback.clear()
   aim.reset()
   @computers_shot = none
-  @round = Round(setup)
-  saves.keep(@round)
-  Window.focus("board")
+  @round = next
 }
 
 pub fn play_again() { start(@round.setup.rematch()) }
