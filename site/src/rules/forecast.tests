@@ -19,6 +19,13 @@ test "a forecast's line doesn't take in the bank of a puck that's struck against
   expect forecast.path.map(place => place.y.floor()) == [3.0, 1.0]
 }
 
+test "a forecast's arrow points into the hole, when the puck that's hit is right on its edge" {
+  on_the_edge = Puck { id: 1, team: :gold, position: Vector { x: 3.99, y: 0.5 } }
+  game = Game(patched(["5555."]), [puck_at(0, 0, 0), on_the_edge], :red)
+  forecast = Forecast(game, Shot { puck: 0, heading: 90, power: 100 })
+  expect forecast.ending is :hits(_, direction) and direction.degrees() == 90
+}
+
 test "a forecast warns of a puck that cuts away its own ground" {
   game =
     Game(patched(["55555", "5..2.", "5.99.", "5...."]), [puck_at(0, 3, 1), puck_at(1, 9, 9)], :red)
