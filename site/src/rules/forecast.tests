@@ -1,3 +1,4 @@
+import random
 import ./arena { Arena }
 import ./floor { patched }
 import ./helpers { puck_at }
@@ -54,4 +55,37 @@ test "what a forecast promises comes true" (arena: Arena, strokes: List<(u8, Hea
 
     game = next
   }
+}
+
+// Where a puck that slides from `start` along `way` first touches one that stands at `target`.
+fn touching_place(start: Vector, way: Vector, target: Vector) -> Vector {
+  along = (target - start).dot(way)
+  aside = (target - (start + way * along)).length()
+  start + way * (along - (0.76 * 0.76 - aside * aside).sqrt())
+}
+
+test "the arrow points away from the touch, whatever is just behind the puck that's hit" (
+  seed: u32,
+) {
+  var rng = random.new(seed)
+  behind = each("nothing", "a hole", "a wall", "a puck")
+  target = Vector { x: if behind == "a wall" { 10.61 } else { 5.99 }, y: 2.0 + rng.float() }
+  way = Vector.heading(rng.between(70, 110))
+  start = target - way * 1.5 + Vector { y: rng.float() - 0.5 }
+  var pucks: List<Puck> = [
+    Puck { id: 0, team: :red, position: start },
+    Puck { id: 1, team: :gold, position: target },
+  ]
+  if behind == "a puck" {
+    pucks.push(Puck { id: 2, team: :gold, position: target + Vector.heading(60) * 0.77 })
+  }
+
+  // Pucks move in the order of the list, which mustn't show.
+  if rng.chance(0.5) { pucks.reverse() }
+  floor = patched(if behind == "a hole" { ["5", "555555.", "555555.", "555555."] } else { ["5"] })
+  shot = Shot { puck: 0, heading: way.degrees(), power: rng.between(20, 100) }
+  expected = (target - touching_place(start, way, target)) / 0.76
+  expect Forecast(Game(floor, pucks, :red), shot).ending is :hits(place, direction)
+    and place == target
+    and (direction - expected).length() < 1e-6
 }
