@@ -23,8 +23,8 @@ pub fn Forecast.new(game: Game, shot: Shot) -> Forecast {
 
   puck = slide.pucks[shooter]
   doomed = slide.worn_floor().falls().map(fall => fall.cell)
-  ending: Ending = if first_struck(slide) is some(struck) {
-    :hits(game.pucks[struck].position, slide.velocities[struck].with_length(1.0))
+  ending: Ending = if first_hit(game, slide) is some(hit) {
+    hit
   } else if doomed.has(puck.cell()) or not game.floor.has_tile(puck.cell()) {
     :falls
   } else {
@@ -38,7 +38,10 @@ pub fn Forecast.new(game: Game, shot: Shot) -> Forecast {
   Forecast { path, end: puck.position, ending, crossed: slide.crossings, doomed }
 }
 
-fn first_struck(slide: Slide) -> Int? {
+// The direction is the knock's, since by the end of its tick the puck may have fallen or bounced.
+fn first_hit(game: Game, slide: Slide) -> Ending? {
   bump = try slide.bumps.first_where(bump => bump.obstacle != :wall)
-  slide.pucks.find_where(puck => bump.obstacle == :puck(puck.id))
+  struck = game.pucks.first_where(puck => bump.obstacle == :puck(puck.id))
+    else panic("there's no such puck")
+  :hits(struck.position, (struck.position - bump.place).with_length(1.0))
 }
