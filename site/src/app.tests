@@ -130,6 +130,13 @@ test "the page and its dialogs fit a phone" {
   }
 }
 
+test "a phone on its side shows the whole floor" {
+  tab = open_tab("/")
+  tab.resize(667, 375)
+  board = tab.bounding_box(css("#board"))
+  expect board.y + board.height <= 375.0 and board.width > 300.0
+}
+
 test "random clicks, keys and reloads break nothing" {
   set_time_limit(120s)
   open_page().run_random_steps(60)
