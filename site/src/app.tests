@@ -137,6 +137,22 @@ test "a phone on its side shows the whole floor" {
   expect board.y + board.height <= 375.0 and board.width > 300.0
 }
 
+// A finger on the floor pulls a puck, so the page can only be scrolled from somewhere else.
+test "in a window of any shape, the floor fits, and leaves a finger's room to scroll by" {
+  set_time_limit(120s)
+  tab = open_tab("/")
+  for width in [320, 480, 568, 667, 740, 768, 844, 1280] {
+    for height in [320, 375, 568, 700, 1024] {
+      tab.resize(width, height)
+      board = tab.bounding_box(css("#board"))
+      room = (F64(width) - board.width, F64(height) - board.height)
+      expect min(room.0, room.1) >= 0.0 and max(room.0, room.1) >= 48.0
+      expect board.width >= 0.5 * F64(min(width, height))
+      expect not tab.overflows_horizontally(css("html"))
+    }
+  }
+}
+
 test "random clicks, keys and reloads break nothing" {
   set_time_limit(120s)
   open_page().run_random_steps(60)
