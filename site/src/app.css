@@ -1,10 +1,10 @@
 /* The floor is as large as the window allows, with everything else in a column beside it. */
 main {
-  --board: max(22rem, min(100dvh - 3rem, 100vw - 26rem));
+  --board: min(100dvh - 3rem, max(100vw - 26rem, min(22rem, 100vw - 21rem)));
   --height: max(var(--board), 34rem);
   box-sizing: content-box;
   display: grid;
-  grid-template: auto auto auto minmax(0, 1fr) auto / var(--board) 21rem;
+  grid-template: auto auto auto minmax(0, 1fr) auto / var(--board) minmax(0, 21rem);
   gap: 1rem 2rem;
   justify-content: center;
   height: var(--height);
@@ -17,8 +17,8 @@ main {
 h1 { font-size: 2rem; font-weight: 800; letter-spacing: -0.03em; line-height: 1.05 }
 h1 span { display: block; color: var(--rim) }
 
-/* On a phone, or a tablet that's upright, everything is in one column. */
-@media (max-width: 47rem), (orientation: portrait) {
+/* On a phone or a tablet that's upright, everything is in one column. */
+@media (max-width: 39rem), (orientation: portrait) {
   main {
     grid-template: none / minmax(0, 42rem);
     gap: 0.75rem;
@@ -26,7 +26,8 @@ h1 span { display: block; color: var(--rim) }
     padding: 0.75rem 0.5rem 1.5rem;
   }
 
-  .stage { position: relative; top: 0; grid-area: auto }
+  /* A finger on the floor pulls a puck, so there has to be somewhere else to scroll by. */
+  .stage { position: relative; top: 0; grid-area: auto; justify-self: center; width: min(100%, 100svh - 3rem) }
   h1 { font-size: 1.25rem }
   h1 span { display: inline }
 }

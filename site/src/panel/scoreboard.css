@@ -29,6 +29,6 @@ i.lost { border: 2px dashed #5d5480; background: transparent }
 p { grid-column: 1 / -1; margin: 0; font-size: 0.9rem }
 
 /* Here the floor is below the status, and mustn't jump when that takes a second line. */
-@media (max-width: 47rem) {
+@media (max-width: 39rem), (orientation: portrait) {
   p { min-height: 2lh; align-content: center; line-height: 1.25 }
 }
