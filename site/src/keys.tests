@@ -1,5 +1,5 @@
 import test_tabs { css, wait }
-import ./helpers { open_game, place_of }
+import ./helpers { open_game, open_trick, place_of, strike }
 
 with test_tabs
 
@@ -32,4 +32,14 @@ test "a held arrow goes on turning, but a held Space shoots only once" {
   wait(4s)
   tab.key_repeat("space")
   expect tab.is_enabled("Shoot")
+}
+
+test "a Space that's still held from the last shot doesn't sweep the ending away" {
+  tab = open_trick("The Neck")
+  tab.set_frame_rate(10)
+  tab.key_down("space")
+  wait(5s)
+  tab.key_repeat("space")
+  tab.key_up("space")
+  expect tab.is_visible("Not quite")
 }
