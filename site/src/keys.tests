@@ -1,5 +1,5 @@
 import test_tabs { css, wait }
-import ./helpers { open_game, open_trick, place_of, strike }
+import ./helpers { open_game, line_up, open_trick, place_of, strike }
 
 with test_tabs
 
@@ -42,4 +42,34 @@ test "a Space that's still held from the last shot doesn't sweep the ending away
   tab.key_repeat("space")
   tab.key_up("space")
   expect tab.is_visible("Not quite")
+}
+
+test "however a round ends, its button takes a fresh press, and not a key that was held" {
+  set_time_limit(120s)
+  key = each("space", "enter")
+  (trick, puck, heading, power, button) = each(
+    ("The Neck", 1, 90, 10, "Try again"),
+    ("The Neck", 1, 90, 30, "Next trick"),
+    ("Borrowed Puck", 1, 38, 60, "Play a game"),
+    ("", 2, 115, 100, "Play again"),
+  )
+
+  tab = if trick == "" { open_game(floor: "Rafts") } else { open_trick(trick) }
+  tab.set_frame_rate(4)
+  if trick == "" {
+    for (earlier_heading, earlier_power) in [(20, 90), (35, 60)] {
+      strike(tab, 1, earlier_heading, earlier_power)
+      wait(15s)
+    }
+  }
+
+  line_up(tab, puck, heading, power)
+  tab.focus(if key == "space" { css("#board") } else { "Shoot" })
+  tab.key_down(key)
+  wait(15s)
+  tab.key_repeat(key)
+  tab.key_up(key)
+  expect tab.count(css(".ending")) == 1 and tab.is_focused(button)
+  tab.press(key)
+  expect tab.count(css(".ending")) == 0 and tab.count(css("ol li")) == 0
 }
