@@ -8,7 +8,12 @@ import ./session
 pub view Ending() {
   outcome = session.game.outcome()
 
-  <div class="ending" data-team={if outcome is :won(team) { team.name } else { "neither" }}>
+  // The card takes the focus, and the Space that took the last shot may still be held.
+  <div
+    class="ending"
+    data-team={if outcome is :won(team) { team.name } else { "neither" }}
+    on.keydown={if event.repeat and event.key == " " { event.prevent_default() }}
+  >
     match session.round.setup {
       :duel(_) => if outcome is some(ended) { <DuelEnding outcome={ended}/> }
       :trick(trick) => <TrickEnding trick={trick} outcome={outcome}/>
