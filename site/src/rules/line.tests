@@ -185,3 +185,41 @@ test "in a crowd among holes, each puck wears its own line, and none overlaps or
     expect slide.crossings.map(cell => Int(cell)) == expected
   }
 }
+
+// Equal pucks trade speed along the line between their centers, and part at 0.94 of the speed at
+// which they met. A tick is up to 0.07 of a tile, and a knock comes that much early.
+test "at any angle and speed, a knock sends both pucks off as it would two billiard balls" (
+  seed: u32,
+) {
+  var rng = random.new(seed)
+  (heading, power) = (rng.below(360), rng.between(20, 100))
+  way = Vector.heading(heading)
+  line = Vector.heading(heading + rng.between(-85, 85))
+  target = Vector { x: 5.5, y: 5.5 }
+  run_up = 0.1 + rng.float() * 2.9
+  start = target - line * 0.76 - way * run_up
+  (striker, struck) = each((0, 1), (1, 0))
+  pucks = List.filled_by(2, id => Puck {
+    id,
+    team: :red,
+    position: if id == striker { start } else { target },
+  })
+
+  floor = Floor { tiles: List.filled(121, some(Strength(5))) }
+  var slide = Slide(floor, pucks, Shot { puck: striker, heading, power })
+  while slide.bumps.is_empty() and not slide.is_over() { slide.tick() }
+
+  arrival = way * (2.0 * 7.0 * (F64(power) / 5.0 - run_up)).sqrt()
+  passed_on = line * (arrival.dot(line) * (1.0 + 0.94) / 2.0)
+  for (id, place, velocity) in [
+    (striker, target - line * 0.76, arrival - passed_on),
+    (struck, target, passed_on),
+  ] {
+    expect (slide.velocities[id] - velocity).length() < 0.08
+    expect (slide.pucks[id].position - place).length() < 0.08
+  }
+
+  // Nothing else touches either puck, until one of them meets the wall.
+  while slide.bumps.size == 1 and not slide.is_over() { slide.tick() }
+  expect slide.bumps[1..].all(bump => bump.obstacle == :wall)
+}
