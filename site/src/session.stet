@@ -28,7 +28,7 @@ pub live is_players_turn = not shoot.running and not @is_computers_turn and not 
 pub action shoot(shot: Shot) {
   skip if running
 
-  next = @round.after(shot) else return
+  next = @round.after(shot) else panic("the page offered a shot that isn't allowed")
 
   // Saving first means that a reload can't take back a shot that's going badly.
   if not saves.keep(next) { return }
@@ -43,7 +43,8 @@ task take_computers_turn {
   run while @is_computers_turn
   restart on @round
 
-  var search = Search(@game, @round.computer_to_play() else return, Random.below(1_000_000))
+  level = @round.computer_to_play() else panic("it isn't the computer's turn")
+  var search = Search(@game, level, Random.below(1_000_000))
   while not search.is_done() {
     _ = await Window.next_frame()
     search.consider(shots_tried_a_frame)
@@ -51,7 +52,7 @@ task take_computers_turn {
 
   @computers_shot = search.choice()
   await sleep(time_to_take_aim)
-  shoot(@computers_shot.take() else return)
+  shoot(@computers_shot.take() else panic("the computer's shot has gone"))
 }
 
 // A browser keeps one game, so every tab shows that one, once its own shot has played out.

@@ -221,6 +221,8 @@ fn Slide.move(edit self, index: Int, to: Vector) {
     )
   }
 
+  // A place beyond the wall would pass for the nearest cell.
+  if not is_inside_wall(to) { panic("a puck went through the wall") }
   (left, entered) = (@pucks[index].cell(), cell_under(to))
   @pucks[index].position = to
   if entered == left { return }
@@ -233,6 +235,10 @@ fn Slide.move(edit self, index: Int, to: Vector) {
   )
 
   if not @floor.has_tile(entered) { @velocities[index] = Vector {} }
+}
+
+fn is_inside_wall(place: Vector) -> Bool {
+  0.0 <= place.x < F64(side) and 0.0 <= place.y < F64(side)
 }
 
 // A short step into both another column and another row passes through a third cell on the way.
