@@ -14,6 +14,19 @@ tiles that are sure to fall. The browser keeps your latest game.
 
 It's written in Stet, whose pages are experimental, and has only been tried in Chromium.
 
+## Questions for the owner
+
+The brief doesn't settle these.
+
+- **Should a game that makes no progress be drawn?** Today it can go on forever, since a gentle bank
+  off the wall can leave a puck on its tile and wear nothing.
+- **Should a puck get between two holes that meet at a point?** Today a true diagonal does, though
+  that point holds up no tile. It could fall there instead.
+- **Should a reload keep the computer's aim?** Today it thinks again, so a player who reloads while
+  its guide is showing can dodge a good shot. Its choice could be saved before it's shown.
+- **Should solved tricks outlive a damaged save?** Today they share one save with the game, and all
+  of it starts afresh if any of it can't be read. They could be kept apart.
+
 ## The rules
 
 - Each player starts with four pucks, on a floor with a hole of one tile. They take turns to shoot.
@@ -47,10 +60,10 @@ These hold for every floor and every shot, for calls that return.
 - The tiles that crumble are exactly the 0s, and the 1s that are joined to a 0 or a hole through
   other 1s. The tiles that then drop are exactly those with no edge-connected path to the wall.
 - Between shots, every tile has such a path, no 0 stands, no 1 stands on a rim, and every puck is on
-  a tile. A tile of 2 or more that touches the wall never falls.
+  a tile. A tile that touches the wall stays if it's still 2 or more when the pucks have stopped.
 - A puck is lost exactly when there's no tile left under its center where it stopped.
-- No tile comes back or gets stronger, no puck appears or changes sides, and pucks that start apart
-  never end up overlapping.
+- No tile comes back or gets stronger, no puck appears or changes sides, and standing pucks that
+  start apart never end up overlapping.
 - A round takes a shot exactly when it's of the player's own puck, the rival still has one, and it
   isn't a trick's second. Its next game is the one that these rules give, with the turn passed.
 - A player has won exactly when there are pucks and all are theirs. It's a draw exactly when there
@@ -62,10 +75,10 @@ These hold for every floor and every shot, for calls that return.
 
 Where the proofs stop:
 
-- They follow a puck from one place to the next. That each place is in the same cell as the last, or
-  in one that touches it, is checked on every move as the game runs. That those places lie on the
-  right line, and take in each corner that it clips, is only tested.
-- They don't show that a slide ends, or that a puck stays inside the wall.
+- They follow a puck from one place to the next. That each place is inside the wall, and in the same
+  cell as the last or one that touches it, is checked on every move as the game runs. That a puck
+  moves at all, along the right line, and takes in each corner that it clips, is only tested.
+- They don't show that a slide ends.
 - They end at `Round`. That the page hands it the player's shot, and shows and saves the answer, is
   only tested.
 
@@ -73,17 +86,21 @@ Where the proofs stop:
 
 - The sliding. A lone puck is compared with a ruled line, at every heading and from drawn places,
   slow and fast, through banks and into holes. In drawn crowds among holes, each puck's crossings are
-  compared with the line that it took, and all stay inside the wall and stop. The angle and the speed
-  of a knock have only fixed cases.
+  compared with the line that it took, and all stay inside the wall and stop. A knock between two
+  pucks is compared with two billiard balls, at drawn angles and speeds.
 - That old saves keep their positions. site/src/saved_games has two whole games on each floor, one
   from before every corner counted and one from after. If a change to the sliding or a floor fails
   that test, it would change players' games too. So keep the old behavior for the old shots, as
-  `Tracking` in rules/slide.stet does, and leave those files alone.
-- The opening positions, that every trick can be solved, and that the guide's forecast comes true.
+  `Tracking` in rules/slide.stet does, and leave those files alone. Don't roll back to a release
+  from before `Tracking`, which would replay every shot the old way.
+- The opening positions, that every trick can be solved, and that the guide's forecast comes true,
+  with its arrow pointing the way that a knock pushes.
 - How well the computer plays, and how a report splits the tiles into crumbled and cut off.
-- All that the page draws and does, including interrupted pulls, a new game in mid-shot, reloads and
-  damaged saves. On each floor, the last frame of each of a few shots is compared with the rules'
-  answer. The sounds are only tested to play without an error.
+- All that the page draws and does, including interrupted pulls, held keys, a new game in mid-shot,
+  reloads, damaged saves, several tabs at once and forty shapes of window. On each floor, the last
+  frame of each of a few shots is compared with the rules' answer. The sounds are only tested to play
+  without an error. Storage has no lock, so of two tabs' shots in the same few milliseconds, only one
+  is kept.
 
 The collapse is also compared with a slow, plain version on random floors.
 
