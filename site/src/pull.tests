@@ -1,5 +1,5 @@
 import test_tabs { BrowserTab, becomes_true, css, open_blank_tab, wait }
-import ./helpers { open_game, place_of, row }
+import ./helpers { open_game, place_of, row, start_game }
 
 const board = css("#board")
 
@@ -24,7 +24,7 @@ test "pulling a puck back and letting go shoots it the other way" with test_tabs
   expect tab.texts(css(".figure")) == ["0°", "20%"] and tab.texts(css(".sling")) == ["20"]
   tab.pointer_up()
   expect becomes_true(5s, () => tab.is_enabled("Shoot"))
-  expect place_of(tab, 1) == (4, 4)
+  expect place_of(tab, 1) == (4, 4) and tab.is_visible("4 tiles crumbled.")
 }
 
 test "a pull from the open floor aims the puck that's picked, up to full power" with test_tabs {
@@ -87,4 +87,54 @@ test "a second finger doesn't shoot, and nor does a touch that's interrupted" wi
   expect tab.texts(css(".sling")) == ["20"]
   tab.cancel_touch()
   expect_no_shot(tab)
+}
+
+type Hand = mouse | finger
+
+fn open_game_for(hand: Hand) -> BrowserTab {
+  if hand == :mouse { return open_game() }
+  tab = open_blank_tab()
+  tab.add_touch_screen()
+  tab.visit("/")
+  start_game(tab)
+  tab
+}
+
+fn Hand.press(self, tab: BrowserTab, x: F64, y: F64) {
+  if self == :finger { return tab.finger_down(board, x * 60.0, y * 60.0) }
+  point(tab, x, y)
+  tab.pointer_down()
+}
+
+fn Hand.move_to(self, tab: BrowserTab, x: F64, y: F64) {
+  if self == :finger { tab.finger_move(board, x * 60.0, y * 60.0) } else { point(tab, x, y) }
+}
+
+fn Hand.lift(self, tab: BrowserTab) {
+  if self == :finger { tab.finger_up() } else { tab.pointer_up() }
+}
+
+test "a click that slips off a puck's edge picks it, and doesn't shoot" with test_tabs {
+  hand = each(Hand.all)
+  tab = open_game_for(hand)
+  hand.press(tab, 4.87, 8.5)
+  hand.move_to(tab, each(5.02, 5.3), 8.5)
+  hand.lift(tab)
+  expect_no_shot(tab)
+  expect tab.attribute("Puck 2", "aria-pressed") == "true"
+  expect tab.count(css("ol li")) == 0 and tab.texts(css(".up strong")) == ["Red"]
+}
+
+test "a pull can ease back to a weak shot, close to where it began" with test_tabs {
+  hand = each(Hand.all)
+  tab = open_game_for(hand)
+  hand.press(tab, 4.87, 8.5)
+  hand.move_to(tab, 6.0, 8.5)
+  expect tab.texts(css(".figure")) == ["270°", "43%"]
+  hand.move_to(tab, 5.1, 8.5)
+  expect tab.texts(css(".figure")) == ["270°", "9%"]
+  hand.lift(tab)
+  expect tab.texts(css(".figure")) == ["270°", "9%"] and tab.is_disabled("Shoot")
+  wait(3s)
+  expect tab.texts(css("ol b")) == ["1. Red"] and place_of(tab, 1) == (3, 8)
 }
