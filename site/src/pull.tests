@@ -1,5 +1,7 @@
+import random
 import test_tabs { BrowserTab, becomes_true, css, open_blank_tab, wait }
 import ./helpers { open_game, place_of, row, start_game }
+import ./rules/arena { Arena }
 
 const board = css("#board")
 
@@ -137,4 +139,28 @@ test "a pull can ease back to a weak shot, close to where it began" with test_ta
   expect tab.texts(css(".figure")) == ["270°", "9%"] and tab.is_disabled("Shoot")
   wait(3s)
   expect tab.texts(css("ol b")) == ["1. Red"] and place_of(tab, 1) == (3, 8)
+}
+
+test "a press that stays within half a tile of where it began only ever picks a puck"
+    with test_tabs {
+  set_time_limit(120s)
+  hand = each(Hand.all)
+  var rng = random.new(Int(hand)), picked = 0
+  tab = open_game_for(hand)
+  pucks = Arena.well.opening(:red).pucks
+  for _ in 0..30 {
+    // Most presses are on or beside a puck of Red's, and the rest are around one of Gold's.
+    near = pucks[if rng.chance(0.8) { rng.below(4) } else { rng.between(4, 7) }]
+    start = near.position + Vector.heading(rng.below(360)) * (1.05 * rng.float())
+    hand.press(tab, start.x, start.y)
+    for _ in 0..2 {
+      place = start + Vector.heading(rng.below(360)) * (0.49 * rng.float().sqrt())
+      hand.move_to(tab, place.x, place.y)
+    }
+
+    hand.lift(tab)
+    expect tab.texts(css("[role=status]")) == ["Red to shoot. Pull a puck back, and let go."]
+    if near.team == :red and (start - near.position).length() < 0.9 { picked = near.id }
+    expect tab.attribute("Puck {picked + 1}", "aria-pressed") == "true"
+  }
 }
