@@ -45,6 +45,8 @@ Where the brief was silent, I decided these.
   isn't crossed. Clipping a corner counts, however slightly, but a true diagonal through the point
   where four tiles meet enters neither of the two beside it.
 - **A puck stands on the tile under its center,** and falls at once if that's missing, at any speed.
+- **A click never shoots.** A press that never gets half a tile from where it began only picks a
+  puck. Once it has gone that far it's a pull, which can ease back to the weakest shot, or to none.
 - **A trick shot** is an extra, with its own floor and number of pucks, and allows one shot.
 - **A saved game keeps its position.** It's replayed from its shots. A shot that was saved before
   every corner counted is replayed as it was played, and the game goes on from there by these rules.
@@ -72,6 +74,7 @@ These hold for every floor and every shot, for calls that return.
 - Replaying a round's saved shots gives back its game, in the same version of the program.
 - The computer is to play only on Gold's turn in a duel against it, and a shot that it chooses is
   allowed.
+- A press that stays within half a tile of where it began gives no shot, wherever it lands.
 
 Where the proofs stop:
 
@@ -79,8 +82,8 @@ Where the proofs stop:
   cell as the last or one that touches it, is checked on every move as the game runs. That a puck
   moves at all, along the right line, and takes in each corner that it clips, is only tested.
 - They don't show that a slide ends.
-- They end at `Round`. That the page hands it the player's shot, and shows and saves the answer, is
-  only tested.
+- They end at `Round` and `Pull`. That the page hands them the player's shot and the pointer's moves,
+  and shows and saves the answer, is only tested. So is the shot that a real pull gives.
 
 ## What's only tested
 
@@ -96,8 +99,8 @@ Where the proofs stop:
 - The opening positions, that every trick can be solved, and that the guide's forecast comes true,
   with its arrow pointing the way that a knock pushes.
 - How well the computer plays, and how a report splits the tiles into crumbled and cut off.
-- All that the page draws and does, including interrupted pulls, held keys, a new game in mid-shot,
-  reloads, damaged saves, several tabs at once and forty shapes of window. On each floor, the last
+- All that the page draws and does, including clicks that slip, interrupted pulls, held keys, a new
+  game in mid-shot, reloads, damaged saves, several tabs at once and forty shapes of window. On each floor, the last
   frame of each of a few shots is compared with the rules' answer. The sounds are only tested to play
   without an error. Storage has no lock, so of two tabs' shots in the same few milliseconds, only one
   is kept.

@@ -88,7 +88,7 @@ pub fn grab(pointer: Int, place: Vector) {
 }
 
 pub fn drag(pointer: Int, place: Vector) {
-  if edit @pull is some(pull) and pull.pointer == pointer { pull.place = place }
+  if edit @pull is some(pull) and pull.pointer == pointer { pull.move_to(place) }
 }
 
 pub fn release(pointer: Int) {

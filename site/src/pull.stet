@@ -7,13 +7,34 @@ import ./rules/vector { Vector }
 pub const slack = 0.5
 const longest_pull = 3.0
 
-pub data Pull { pointer: Int, puck: Puck, anchor: Vector, place: Vector }
+// A press is only a click until it first gets this many tiles from where it began.
+const click_radius = 0.5
+
+pub type Pull {
+  pub readonly pointer: Int,
+  pub readonly anchor: Vector,
+  puck: Puck,
+  start: Vector,
+  place: Vector,
+  is_click: Bool = true,
+}
 
 // A press away from the puck pulls from where it began, which leaves room to aim a puck that's
 // against the edge of the screen.
 pub fn Pull.new(pointer: Int, puck: Puck, place: Vector) -> Pull {
   is_on_puck = (place - puck.position).length() < slack * 0.8
-  Pull { pointer, puck, anchor: if is_on_puck { puck.position } else { place }, place }
+  Pull {
+    pointer,
+    anchor: if is_on_puck { puck.position } else { place },
+    puck,
+    start: place,
+    place,
+  }
+}
+
+pub fn Pull.move_to(edit self, place: Vector) {
+  @place = place
+  if (place - @start).length() >= click_radius { @is_click = false }
 }
 
 pub fn Pull.stretch(self) -> Vector {
@@ -23,11 +44,29 @@ pub fn Pull.stretch(self) -> Vector {
 
 pub fn Pull.shot(self) -> Shot? {
   share = (@stretch().length() - slack) / (longest_pull - slack)
-  if share < 0.0 { return none }
+  if @is_click or share < 0.0 { return none }
   power = F64(least_power) + share * F64(full_power - least_power)
   Shot {
     puck: @puck.id,
     heading: (@anchor - @place).degrees(),
     power: power.round().to_int_clamped(least_power, full_power),
   }
+}
+
+// Wherever a press lands, and however it wanders within half a tile of there, it's no shot.
+pub proof fn a_click_never_shoots(puck: Puck, start: Vector, path: [Vector]) {
+  require every place in path { (place - start).length() < 0.5 }
+  claim dragged(Pull(0, puck, start), path).shot() is none
+}
+
+spec fn dragged(pressed: Pull, path: [Vector]) -> Pull {
+  claim identical(result.start, pressed.start)
+  claim if pressed.is_click and every place in path { (place - pressed.start).length() < 0.5 } {
+    result.is_click
+  }
+
+  last = path.last() else return pressed
+  var pull = dragged(pressed, path[..path.size - 1])
+  pull.move_to(last)
+  pull
 }
