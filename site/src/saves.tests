@@ -88,6 +88,93 @@ test "the computer takes its turn after a reload" {
   expect becomes_true(20s, () => tab.texts(css("ol b")) == ["2. Gold", "1. Red"])
 }
 
+// Waits for the computer's guide, and gives the shot as a save would have it.
+fn computers_aim(tab: BrowserTab) -> Text {
+  expect becomes_true(10s, () => is_showing_aim(tab))
+  standing = [4, 5, 6, 7].filter(id => tab.count(css(".puck[data-id='{id}']")) == 1)
+  for i, id in standing {
+    if tab.attribute("Puck {i + 1}", "aria-pressed") == "true" {
+      return "\"puck\":{id},\"heading\":{tab.value("Direction")},\"power\":{tab.value("Power")},"
+    }
+  }
+
+  panic("no puck is picked")
+}
+
+fn is_showing_aim(tab: BrowserTab) -> Bool {
+  tab.count(css(".guide")) == 1 and tab.is_disabled("Shoot")
+}
+
+fn last_shot_stored(tab: BrowserTab) -> Text {
+  (_, shot) = game_stored(tab).cut_last('{')
+  (shot else panic("nothing is saved")).cut_text(`"tracking"`).0
+}
+
+test "the computer takes the shot that it showed, once, through reloads and in a second tab" {
+  set_time_limit(120s)
+  tab = open_game(rival: "Sharp")
+  strike(tab, 1, 270, 10)
+  aim = computers_aim(tab)
+  for _ in 0..3 {
+    tab.reload()
+    expect computers_aim(tab) == aim
+  }
+
+  second = open_page()
+  expect computers_aim(second) == aim
+  wait(15s)
+  for each_tab in [tab, second] { expect each_tab.texts(css("ol b")) == ["2. Gold", "1. Red"] }
+  expect last_shot_stored(tab) == aim
+}
+
+test "in a save from before its aim was kept, the computer shows one shot and takes it" {
+  tab = open_saved(
+    `{"setup":{"duel":{"arena":"well","computer":"sharp","first":"red"}},"shots":[{"puck":0,"heading":270,"power":10,"tracking":"whole_line"}],"last_duel":{"arena":"well","computer":"sharp","first":"red"},"solved":["the_neck"],"is_muted":true}`
+  )
+
+  expect row(tab, 8) == "42232223334" and place_of(tab, 0) == (0, 8)
+  aim = computers_aim(tab)
+  tab.reload()
+  expect computers_aim(tab) == aim
+  wait(15s)
+  expect tab.texts(css("ol b")) == ["2. Gold", "1. Red"] and last_shot_stored(tab) == aim
+  tab.click("Trick shots")
+  expect tab.texts(css(".choice:has(.solved) b")) == ["The Neck"]
+}
+
+test "a new game forgets the computer's aim, and the same opening gets other answers" {
+  set_time_limit(120s)
+  tab = open_game(rival: "Sharp")
+  tab.set_frame_rate(10)
+  var answers = Set<Text>()
+  for _ in 0..20 {
+    strike(tab, 1, 270, 10)
+    answers.add(computers_aim(tab))
+    start_game(tab, rival: "Sharp")
+    wait(5s)
+    expect tab.count(css(".tile")) == 120 and tab.count(css("ol li")) == 0
+    expect tab.texts(css(".up strong")) == ["Red"] and tab.is_enabled("Shoot")
+  }
+
+  expect answers.size > 10
+}
+
+test "the computer shows its aim and takes its shot when nothing can be saved" {
+  tab = open_game(rival: "Gentle")
+  is_full_first = each(true, false)
+  tab.set_storage_full(is_full_first)
+  strike(tab, 1, 270, 10)
+  tab.set_storage_full(true)
+  aim = computers_aim(tab)
+  wait(15s)
+  expect tab.texts(css("ol b")) == ["2. Gold", "1. Red"] and tab.is_enabled("Shoot")
+
+  // Switching the sound saves all that's waiting.
+  tab.set_storage_full(false)
+  tab.click("Sound")
+  expect last_shot_stored(tab) == aim
+}
+
 test "solved tricks, and the choices for a game, are remembered" {
   _ = open_game(rival: "Sharp", floor: "Lace")
   tab = open_trick("The Neck")
