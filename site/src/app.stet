@@ -5,7 +5,13 @@ import ./panel/history { History }
 import ./panel/scoreboard { Scoreboard }
 import ./panel/toolbar { Toolbar }
 import ./rules/puck { Team }
+import ./saves
 import ./session
+import ./sound
+
+// Apart from the sounds' pitches, chance is only drawn as the game is saved, so a reload can't draw
+// it again.
+claim never uses Random except [saves.keep, sound.play]
 
 view Page() {
   <main class="dark" data-team={leading_team().name}>

@@ -105,9 +105,9 @@ fn is_showing_aim(tab: BrowserTab) -> Bool {
   tab.count(css(".guide")) == 1 and tab.is_disabled("Shoot")
 }
 
-fn last_shot_stored(tab: BrowserTab) -> Text {
-  (_, shot) = game_stored(tab).cut_last('{')
-  (shot else panic("nothing is saved")).cut_text(`"tracking"`).0
+fn shots_stored(tab: BrowserTab) -> List<Text> {
+  shots = game_stored(tab).split('{').list().filter(part => part.starts_with(`"puck"`))
+  shots.map(shot => copy shot.cut_text(`"tracking"`).0)
 }
 
 test "the computer takes the shot that it showed, once, through reloads and in a second tab" {
@@ -124,7 +124,7 @@ test "the computer takes the shot that it showed, once, through reloads and in a
   expect computers_aim(second) == aim
   wait(15s)
   for each_tab in [tab, second] { expect each_tab.texts(css("ol b")) == ["2. Gold", "1. Red"] }
-  expect last_shot_stored(tab) == aim
+  expect shots_stored(tab)[1] == aim
 }
 
 test "in a save from before its aim was kept, the computer shows one shot and takes it" {
@@ -137,7 +137,7 @@ test "in a save from before its aim was kept, the computer shows one shot and ta
   tab.reload()
   expect computers_aim(tab) == aim
   wait(15s)
-  expect tab.texts(css("ol b")) == ["2. Gold", "1. Red"] and last_shot_stored(tab) == aim
+  expect tab.texts(css("ol b")) == ["2. Gold", "1. Red"] and shots_stored(tab)[1] == aim
   tab.click("Trick shots")
   expect tab.texts(css(".choice:has(.solved) b")) == ["The Neck"]
 }
@@ -172,7 +172,7 @@ test "the computer shows its aim and takes its shot when nothing can be saved" {
   // Switching the sound saves all that's waiting.
   tab.set_storage_full(false)
   tab.click("Sound")
-  expect last_shot_stored(tab) == aim
+  expect shots_stored(tab)[1] == aim
 }
 
 test "solved tricks, and the choices for a game, are remembered" {
@@ -311,6 +311,40 @@ test "whatever three tabs do at once, only a new game takes back a shot, and the
   expect game_stored(tabs[0]).starts_with(game)
   saved_position = position_shown(open_page())
   for tab in tabs { expect position_shown(tab) == saved_position }
+}
+
+test "whatever three tabs reload, each of the computer's turns has one aim, which is its shot" {
+  set_time_limit(120s)
+  seed = each(0..4)
+  var rng = random.new(seed)
+
+  // The computer opens half of these games, as it does a rematch.
+  first = ["red", "gold"][seed % 2]
+  duel = "\{\"arena\":\"flagstones\",\"first\":\"{first}\"}"
+  tabs = [open_saved("\{\"setup\":\{\"duel\":{duel}},\"is_muted\":true}"), open_page(), open_page()]
+  for tab in tabs { tab.set_frame_rate(10) }
+
+  // What was shown for each of the game's shots, by its number from 0.
+  var aims = Map<Int, Text>()
+  for _ in 0..40 {
+    tab = tabs[rng.below(3)]
+    if tab.is_enabled("Shoot") {
+      strike(tab, 1, rng.below(360), 5)
+    } else if rng.chance(0.5) {
+      tab.reload()
+    }
+
+    wait([0ms, 300ms, 900ms][rng.below(3)])
+    for other in tabs {
+      if not is_showing_aim(other) { continue }
+      aim = computers_aim(other)
+      expect aims.get_or_insert(other.count(css("ol li")), aim) == aim
+    }
+  }
+
+  wait(15s)
+  expect aims.size >= 2
+  for number, aim in aims { expect shots_stored(tabs[0])[number] == aim }
 }
 
 test "a damaged save, or one with a shot out of turn, opens a fresh floor" {
