@@ -22,8 +22,6 @@ The brief doesn't settle these.
   off the wall can leave a puck on its tile and wear nothing.
 - **Should a puck get between two holes that meet at a point?** Today a true diagonal does, though
   that point holds up no tile. It could fall there instead.
-- **Should a reload keep the computer's aim?** Today it thinks again, so a player who reloads while
-  its guide is showing can dodge a good shot. Its choice could be saved before it's shown.
 - **Should solved tricks outlive a damaged save?** Today they share one save with the game, and all
   of it starts afresh if any of it can't be read. They could be kept apart.
 
@@ -52,6 +50,9 @@ Where the brief was silent, I decided these.
   every corner counted is replayed as it was played, and the game goes on from there by these rules.
 - **A browser has one game,** which all of its tabs show. A shot from a tab that's behind is dropped,
   and the tab catches up.
+- **The computer takes the shot that it shows,** once, through any reloads and in any tab. Its luck
+  is drawn afresh and saved with each shot and each new game, and it thinks from that alone. If
+  storage is full or can't be used, the game goes on, and a reload goes back to what was last saved.
 
 ## What's proved
 
@@ -75,6 +76,7 @@ These hold for every floor and every shot, for calls that return.
 - The computer is to play only on Gold's turn in a duel against it, and a shot that it chooses is
   allowed.
 - A press that stays within half a tile of where it began gives no shot, wherever it lands.
+- Apart from the sounds' pitches, the page draws a random number only as it saves the game.
 
 Where the proofs stop:
 
@@ -98,6 +100,8 @@ Where the proofs stop:
   from before `Tracking`, which would replay every shot the old way.
 - The opening positions, that every trick can be solved, and that the guide's forecast comes true,
   with its arrow pointing the way that a knock pushes.
+- That the computer shows and takes one shot through reloads in three tabs, and varies between games.
+  A release that changes how it thinks would change an aim that was showing at the time.
 - How well the computer plays, and how a report splits the tiles into crumbled and cut off.
 - All that the page draws and does, including clicks that slip, interrupted pulls, held keys, a new
   game in mid-shot, reloads, damaged saves, several tabs at once and forty shapes of window. On each floor, the last

@@ -12,16 +12,21 @@ data Saved {
   last_duel: Duel = Duel {},
   solved: List<Trick> = [],
   is_muted: Bool = false,
+  seed: Int = 0,
 }
 
 Saved is Json
 
-fn Saved.game(self) -> (Setup, List<SavedShot>) { (@setup, @shots) }
+fn Saved.game(self) -> (Setup, List<SavedShot>, Int) { (@setup, @shots, @seed) }
 
 live saved = storage.slot("the-hole-keeps-growing", Saved {}, on.outside_change: check_game())
 
 // The saved game, as this tab last read or wrote it.
 var known_game = @saved.value.game()
+
+// This settles the computer's next shot. It's saved along with the position, before any tab starts
+// to think, so they all come to the same shot, however often they're reloaded.
+pub live computers_seed = @known_game.2
 
 // Whether another tab has saved a game since then.
 pub var is_behind = false
@@ -64,9 +69,11 @@ pub fn keep(latest: Round) -> Bool {
   @saved.read_again()
   if @is_behind and not latest.reports.is_empty() { return false }
 
+  seed = Random.below(1_000_000)
   @saved.change(it => {
     it.setup = latest.setup
     it.shots = latest.saved_shots()
+    it.seed = seed
     if latest.setup is :duel(duel) { it.last_duel = Duel { ..duel, first: :red } }
     if latest.solved_trick() is some(trick) and not it.solved.has(trick) { it.solved.push(trick) }
   })

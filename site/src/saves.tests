@@ -159,6 +159,19 @@ test "a new game forgets the computer's aim, and the same opening gets other ans
   expect answers.size > 10
 }
 
+test "a tab drops its aim for that of a new game in another, even in the same position" {
+  tab = open_game(rival: "Sharp")
+  tab.set_frame_rate(10)
+  strike(tab, 1, 270, 10)
+  (other_game, other_aim) = (tab.stored(:local, slot), computers_aim(tab))
+  start_game(tab, rival: "Sharp")
+  strike(tab, 1, 270, 10)
+  expect computers_aim(tab) != other_aim
+  tab.store(:local, slot, other_game, is_heard: each(true, false))
+  wait(15s)
+  expect tab.texts(css("ol b")) == ["2. Gold", "1. Red"] and shots_stored(tab)[1] == other_aim
+}
+
 test "the computer shows its aim and takes its shot when nothing can be saved" {
   tab = open_game(rival: "Gentle")
   is_full_first = each(true, false)

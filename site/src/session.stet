@@ -41,10 +41,10 @@ pub action shoot(shot: Shot) {
 
 task take_computers_turn {
   run while @is_computers_turn
-  restart on @round
+  restart on @round, saves.computers_seed
 
   level = @round.computer_to_play() else panic("it isn't the computer's turn")
-  var search = Search(@game, level, Random.below(1_000_000))
+  var search = Search(@game, level, saves.computers_seed)
   while not search.is_done() {
     _ = await Window.next_frame()
     search.consider(shots_tried_a_frame)
