@@ -46,7 +46,8 @@ Where the brief was silent, I decided these.
 - **A click never shoots.** A press that never gets half a tile from where it began only picks a
   puck. Once it has gone that far it's a pull, which can ease back to the weakest shot, or to none.
 - **Every number can be read before the first shot.** The hint for a newcomer keeps to the lines
-  between the tiles, clear of every number and puck.
+  between the tiles, clear of every number and puck. The guide writes a number again where its marks
+  would hide one.
 - **A trick shot** is an extra, with its own floor and number of pucks, and allows one shot.
 - **A saved game keeps its position.** It's replayed from its shots. A shot that was saved before
   every corner counted is replayed as it was played, and the game goes on from there by these rules.
