@@ -61,3 +61,20 @@ test "a duel is drawn when the floor takes everyone at once" {
   expect tab.count(css(".tile")) == 44
   expect tab.is_visible("After 3 shots, the hole has grown from 1 tile to 77.")
 }
+
+test "the whole floor can be seen once a duel is won" {
+  set_time_limit(120s)
+  tab = open_game(floor: "Rafts")
+  tab.set_frame_rate(4)
+  for (puck, heading, power) in [(2, 13, 98), (1, 153, 98), (1, 195, 93)] {
+    strike(tab, puck, heading, power)
+    wait(15s)
+  }
+
+  expect tab.is_visible("Red wins") and tab.is_visible(role(:img, "Red has 4 pucks"))
+  expect tab.is_visible("After 3 shots, the hole has grown from 1 tile to 56.")
+  (card, tiles) = (tab.bounding_box(css(".ending")), tab.bounding_boxes(css(".tile .face")))
+  expect tiles.size == 65 and tiles.count(tile => tile.overlaps(card)) == 0
+  tab.click("Play again")
+  expect tab.count(css(".tile")) == 120
+}
