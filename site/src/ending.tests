@@ -1,4 +1,4 @@
-import test_tabs { css, role, wait }
+import test_tabs { BoundingBox, css, role, wait }
 import ./helpers { open_game, open_trick, row, strike }
 
 with test_tabs
@@ -77,4 +77,28 @@ test "the whole floor can be seen once a duel is won" {
   expect tiles.size == 65 and tiles.count(tile => tile.overlaps(card)) == 0
   tab.click("Play again")
   expect tab.count(css(".tile")) == 120
+}
+
+fn is_in_window(box: BoundingBox, width: Int, height: Int) -> Bool {
+  0.0 <= box.x <= F64(width) - box.width and 0.0 <= box.y <= F64(height) - box.height
+}
+
+test "in any window, an ending leaves the whole floor in sight, and its buttons in reach" {
+  set_time_limit(120s)
+  (width, height) = each((1280, 800), (375, 667), (667, 375), (320, 568), (768, 1024))
+  (power, button) = each((10, "Try again"), (30, "Next trick"))
+  tab = open_trick("The Neck")
+  tab.resize(width, height)
+  tab.set_frame_rate(4)
+  strike(tab, 1, 90, power)
+  wait(15s)
+  (board, card) = (tab.bounding_box(css("#board")), tab.bounding_box(css(".ending")))
+  expect not card.overlaps(board) and is_in_window(board, width, height)
+  expect tab.is_focused(button) and is_in_window(tab.bounding_box(button), width, height)
+  expect not tab.overflows_horizontally(css("html"))
+
+  // The second click lands on whatever has taken the button's place, and mustn't shoot.
+  tab.double_click(button)
+  wait(15s)
+  expect tab.count(css(".ending")) == 0 and tab.is_enabled("Shoot")
 }
