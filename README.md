@@ -48,6 +48,8 @@ Where the brief was silent, I decided these.
 - **Every number can be read before the first shot.** The hint for a newcomer keeps to the lines
   between the tiles, clear of every number and puck. The guide writes a number again where its marks
   would hide one.
+- **The whole floor can be seen after the last shot.** The card with the result is above the
+  controls, and covers nothing.
 - **A trick shot** is an extra, with its own floor and number of pucks, and allows one shot.
 - **A saved game keeps its position.** It's replayed from its shots. A shot that was saved before
   every corner counted is replayed as it was played, and the game goes on from there by these rules.

@@ -12,14 +12,18 @@ main {
   background: none;
 }
 
+/* The ending makes the column longer, so that it doesn't crowd out the list of shots. */
+main.over { height: max(var(--height), 44rem) }
+
 .stage { position: sticky; top: 1rem; grid-area: 1 / 1 / -1 / 2; align-self: start }
+.stack { --gap: 0.75rem }
 
 h1 { font-size: 2rem; font-weight: 800; letter-spacing: -0.03em; line-height: 1.05 }
 h1 span { display: block; color: var(--rim) }
 
 /* On a phone or a tablet that's upright, everything is in one column. */
 @media (max-width: 39rem), (orientation: portrait) {
-  main {
+  main, main.over {
     grid-template: none / minmax(0, 42rem);
     gap: 0.75rem;
     height: auto;

@@ -14,14 +14,14 @@ import ./sound
 claim never uses Random except [saves.keep, sound.play]
 
 view Page() {
-  <main class="dark" data-team={leading_team().name}>
+  <main class="dark" class.over={session.round.is_over()} data-team={leading_team().name}>
     <header><h1>"The Hole " <span>"Keeps Growing"</span></h1></header>
     <Scoreboard/>
-    <div class="stage">
-      <Board/>
+    <div class="stage"><Board/></div>
+    <div class="stack">
       if session.round.is_over() { <Ending/> }
+      <Controls/>
     </div>
-    <Controls/>
     <History/>
     <Toolbar/>
   </main>

@@ -1,22 +1,27 @@
+/* The buttons come before the words, so that the second half of a double click, which lands on the
+   controls as they move back up, is well above Shoot. */
 .ending {
-  position: absolute;
-  inset: 50% auto auto 50%;
-  translate: -50% -50%;
-  display: grid;
-  gap: 0.7rem;
-  width: min(25rem, 86%);
-  padding: 1.5rem 1.25rem;
+  position: relative;
+  display: flex;
+  flex-wrap: wrap;
+  gap: 0.4rem 0.75rem;
+  align-items: center;
+  justify-content: space-between;
+  padding: 0.75rem 1rem;
   border: 1px solid var(--team);
-  border-radius: 18px;
-  background: #120d20eb;
-  box-shadow: 0 0 4rem -1rem var(--team);
-  text-align: center;
+  border-radius: 14px;
+  background: var(--panel);
+  box-shadow: 0 0 2.5rem -0.75rem var(--team);
   animation: arrive 0.5s ease-out;
 }
 
 .ending[data-team="neither"] { --team: var(--rim) }
-h2 { margin: 0; color: var(--team); font-size: 2rem; font-weight: 800; letter-spacing: -0.02em }
-p { margin: 0 0 0.4rem }
-.row { justify-content: center }
+h2 { margin: 0; color: var(--team); font-size: 1.5rem; font-weight: 800; letter-spacing: -0.02em }
+p { order: 1; width: 100%; margin: 0 }
+
+/* Here the card is below the floor, which has to stay in sight as the focus scrolls to a button. */
+@media (max-width: 39rem), (orientation: portrait) {
+  button { scroll-margin-top: min(100vw + 4rem, 100svh - 3rem) }
+}
 
 @keyframes arrive { from { opacity: 0; scale: 0.92 } }

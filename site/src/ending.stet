@@ -1,4 +1,4 @@
-// The card that says how a game ended.
+// The card that says how a game ended. It stays off the floor, so that a player can see why.
 import ./rules/game { Outcome }
 import ./rules/grid { cell_count }
 import ./rules/trick { Trick }

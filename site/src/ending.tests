@@ -85,12 +85,14 @@ fn is_in_window(box: BoundingBox, width: Int, height: Int) -> Bool {
 
 test "in any window, an ending leaves the whole floor in sight, and its buttons in reach" {
   set_time_limit(120s)
-  (width, height) = each((1280, 800), (375, 667), (667, 375), (320, 568), (768, 1024))
+  (width, height) = each((1280, 800), (375, 667), (667, 375), (320, 568), (375, 553), (768, 1024))
   (power, button) = each((10, "Try again"), (30, "Next trick"))
   tab = open_trick("The Neck")
-  tab.resize(width, height)
   tab.set_frame_rate(4)
   strike(tab, 1, 90, power)
+
+  // As after a pull, the page hasn't been scrolled to the controls.
+  tab.resize(width, height)
   wait(15s)
   (board, card) = (tab.bounding_box(css("#board")), tab.bounding_box(css(".ending")))
   expect not card.overlaps(board) and is_in_window(board, width, height)
