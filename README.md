@@ -14,17 +14,6 @@ tiles that are sure to fall. The browser keeps your latest game.
 
 It's written in Stet, whose pages are experimental, and has only been tried in Chromium.
 
-## Questions for the owner
-
-The brief doesn't settle these.
-
-- **Should a game that makes no progress be drawn?** Today it can go on forever, since a gentle bank
-  off the wall can leave a puck on its tile and wear nothing.
-- **Should a puck get between two holes that meet at a point?** Today a true diagonal does, though
-  that point holds up no tile. It could fall there instead.
-- **Should solved tricks outlive a damaged save?** Today they share one save with the game, and all
-  of it starts afresh if any of it can't be read. They could be kept apart.
-
 ## The rules
 
 - Each player starts with four pucks, on a floor with a hole of one tile. They take turns to shoot.
@@ -35,6 +24,23 @@ The brief doesn't settle these.
 - Then all the tiles with no edge-connected path to the outer wall fall together.
 - The last player with a puck wins. If both lose their last in one shot, it's a draw.
 
+The owner has settled these.
+
+- **That's the only draw.** A game that makes no progress goes on, as when gentle banks off the wall
+  wear nothing.
+- **A true diagonal passes between two holes** that meet at a point.
+- **A save that can't be read starts afresh,** solved tricks and all.
+- **A click never shoots.** A press that never gets half a tile from where it began only picks a
+  puck. Once it has gone that far it's a pull, which can ease back to the weakest shot, or to none.
+- **The computer takes the shot that it shows,** once, through any reloads and in any tab. Its luck
+  is drawn afresh and saved with each shot and each new game, and it thinks from that alone. If
+  storage is full or can't be used, the game goes on, and a reload goes back to what was last saved.
+- **Every number can be read before the first shot.** The hint for a newcomer keeps to the lines
+  between the tiles, clear of every number and puck. The guide writes a number again where its marks
+  would hide one. A pull's own band can still cover one, for as long as it's held.
+- **The whole floor can be seen after the last shot.** The card with the result is above the
+  controls, and covers nothing.
+
 Where the brief was silent, I decided these.
 
 - **The rim crumbles soonest** because it gives way at 1, where other tiles last until 0. So nothing
@@ -43,21 +49,11 @@ Where the brief was silent, I decided these.
   isn't crossed. Clipping a corner counts, however slightly, but a true diagonal through the point
   where four tiles meet enters neither of the two beside it.
 - **A puck stands on the tile under its center,** and falls at once if that's missing, at any speed.
-- **A click never shoots.** A press that never gets half a tile from where it began only picks a
-  puck. Once it has gone that far it's a pull, which can ease back to the weakest shot, or to none.
-- **Every number can be read before the first shot.** The hint for a newcomer keeps to the lines
-  between the tiles, clear of every number and puck. The guide writes a number again where its marks
-  would hide one.
-- **The whole floor can be seen after the last shot.** The card with the result is above the
-  controls, and covers nothing.
 - **A trick shot** is an extra, with its own floor and number of pucks, and allows one shot.
 - **A saved game keeps its position.** It's replayed from its shots. A shot that was saved before
   every corner counted is replayed as it was played, and the game goes on from there by these rules.
 - **A browser has one game,** which all of its tabs show. A shot from a tab that's behind is dropped,
   and the tab catches up.
-- **The computer takes the shot that it shows,** once, through any reloads and in any tab. Its luck
-  is drawn afresh and saved with each shot and each new game, and it thinks from that alone. If
-  storage is full or can't be used, the game goes on, and a reload goes back to what was last saved.
 
 ## What's proved
 
@@ -109,10 +105,10 @@ Where the proofs stop:
   A release that changes how it thinks would change an aim that was showing at the time.
 - How well the computer plays, and how a report splits the tiles into crumbled and cut off.
 - All that the page draws and does, including clicks that slip, interrupted pulls, held keys, a new
-  game in mid-shot, reloads, damaged saves, several tabs at once and forty shapes of window. On each floor, the last
-  frame of each of a few shots is compared with the rules' answer. The sounds are only tested to play
-  without an error. Storage has no lock, so of two tabs' shots in the same few milliseconds, only one
-  is kept.
+  game in mid-shot, reloads, damaged saves, several tabs at once, forty shapes of window, and what
+  the hint, the guide and the ending cover. On each floor, the last frame of each of a few shots is
+  compared with the rules' answer. The sounds are only tested to play without an error. Storage has
+  no lock, so of two tabs' shots in the same few milliseconds, only one is kept.
 
 The collapse is also compared with a slow, plain version on random floors.
 
