@@ -1,7 +1,6 @@
-/* The buttons come before the words, so that the second half of a double click, which lands on the
-   controls as they move back up, is well above Shoot. */
+/* The buttons share the heading's line where they fit, so that a phone has room for the floor too. */
 .ending {
-  position: relative;
+  position: relative;  /* This lifts it out of the floor's shadow. */
   display: flex;
   flex-wrap: wrap;
   gap: 0.4rem 0.75rem;
