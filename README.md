@@ -22,12 +22,32 @@ It's written in Stet, whose pages are experimental, and has only been tried in C
 - When the pucks have stopped, each 0 crumbles, and so does any 1 on the rim of a hole. That can make
   more rim, so a crack runs along a line of 1s.
 - Then all the tiles with no edge-connected path to the outer wall fall together.
-- The last player with a puck wins. If both lose their last in one shot, it's a draw.
+- The last player with a puck wins. If both lose their last in one turn, it's a draw.
+
+A duel has tremors, unless they're turned off in "New game". A trick shot never has them.
+
+- **The count** starts at 5. Each shot first plays out in full. If either side has lost a puck to it,
+  the count goes back to 5, and there's no tremor. Otherwise it goes down by one. At 0 a tremor
+  comes, and it goes back to 5.
+- **The marks.** While the count is 1, every tile that shares an edge with a hole is marked. A new rim
+  that the shot opens isn't.
+- **The tremor** takes every marked tile that's still standing, whatever its strength, even by the
+  wall. Then cracks run through 1s, islands drop, and pucks go with their tiles. No number changes.
+  It belongs to that shot's turn, and can win, lose or draw the game.
+- **So a duel with tremors is over within 80 shots,** however it's played.
 
 The owner has settled these.
 
-- **That's the only draw.** A game that makes no progress goes on, as when gentle banks off the wall
-  wear nothing.
+- **There's no other draw.** Without tremors, a game that makes no progress goes on, as when gentle
+  banks off the wall wear nothing.
+- **"New game" remembers the last choice of tremors,** and offers them until there's one. "Play
+  again" keeps that game's. A game that was saved before there were tremors plays on without them,
+  and doesn't count as a choice.
+- **The guide includes the tremor** for a shot that hits no puck. A hit may cost a puck and call the
+  tremor off, so then it stripes only what the shot is sure to bring down.
+- **The computer weighs each shot with its tremor,** at every level.
+- **In a duel, a puck's first aim isn't one that the guide shows falling,** if any direction avoids
+  that at the weakest power.
 - **A true diagonal passes between two holes** that meet at a point.
 - **A save that can't be read starts afresh,** solved tricks and all.
 - **A click never shoots.** A press that never gets half a tile from where it began only picks a
@@ -49,6 +69,10 @@ Where the brief was silent, I decided these.
   isn't crossed. Clipping a corner counts, however slightly, but a true diagonal through the point
   where four tiles meet enters neither of the two beside it.
 - **A puck stands on the tile under its center,** and falls at once if that's missing, at any speed.
+- **A first aim** is at the nearest rival, at 20%. If a duel's guide would show that puck falling, it's
+  the nearest direction that it wouldn't, at 5%. If there's none, the aim stays at the rival.
+- **The pucks of the side to shoot have one to four spots,** as their buttons in the picker do. When
+  one is lost, the rest are counted from one again.
 - **A trick shot** is an extra, with its own floor and number of pucks, and allows one shot.
 - **A saved game keeps its position.** It's replayed from its shots. A shot that was saved before
   every corner counted is replayed as it was played, and the game goes on from there by these rules.
