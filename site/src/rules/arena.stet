@@ -1,6 +1,6 @@
 // The floors that a game can be played on.
 import ./floor { Floor }
-import ./game { Game }
+import ./game { Game, full_countdown }
 import ./grid { Cell, cell_at, cell_count }
 import ./puck { Team, set_out }
 
@@ -12,9 +12,9 @@ pub table Arena | label: Str   | blurb: Str {
 }
 
 // Each floor looks the same from both ends, so Gold's pucks are Red's turned halfway round.
-pub fn Arena.opening(self, first: Team) -> Game {
+pub fn Arena.opening(self, first: Team, has_tremors: Bool = false) -> Game {
   pucks = set_out(@red_cells(), @red_cells().map(cell => cell_count - 1 - cell))
-  Game(Floor.drawn(@picture()), pucks, first)
+  Game(Floor.drawn(@picture()), pucks, first, countdown: if has_tremors { full_countdown } else { none })
 }
 
 fn Arena.red_cells(self) -> List<Cell> {

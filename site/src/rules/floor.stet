@@ -65,6 +65,22 @@ pub fn Floor.is_on_rim(self, cell: Cell) -> Bool {
   neighbors(cell).any(other => not @has_tile(other))
 }
 
+// The floor once a tremor has broken these tiles, however strong. They then fall as any 0 does.
+pub fn Floor.shaken(self, marked: [Cell]) -> Floor {
+  claim every cell: Cell {
+    result.tiles[cell] == if marked.has(cell) and @has_tile(cell) { 0 } else { @tiles[cell] }
+  }
+
+  claim result.tile_count() == @tile_count()
+
+  var tiles = copy @tiles
+  for cell in marked {
+    if tiles[cell] is not none { tiles[cell] = 0 }
+  }
+
+  Floor { tiles }
+}
+
 // The collapse and its claims both use these four masks, so each has a claim of its own.
 fn Floor.broken(self) -> Mask {
   claim every cell: Cell {

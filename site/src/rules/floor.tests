@@ -1,5 +1,5 @@
 import random
-import ./grid { side }
+import ./helpers { collapsed_slowly }
 
 test "a tile loses one for each crossing, and stops at 0" {
   expect patched(["53.1"]).worn([0, 1, 0, 2, 3, 3]) == patched(["32.0"])
@@ -30,36 +30,6 @@ test "a corner holds nothing up" {
 test "a tile that touches the wall needs no neighbors" {
   floor = patched([".2.", "5.5"])
   expect floor.collapsed() == floor
-}
-
-// The rules as a person would apply them, sweeping the floor until nothing changes.
-fn collapsed_slowly(start: Floor) -> Floor {
-  var tiles = start.tiles
-  for _ in 0..cell_count {
-    for cell in 0..cell_count {
-      is_on_rim = beside(cell).any(other => tiles[other] is none)
-      if tiles[cell] == 0 or (tiles[cell] == 1 and is_on_rim) { tiles[cell] = none }
-    }
-  }
-
-  var is_held = List.filled(cell_count, false)
-  for _ in 0..cell_count {
-    for cell in 0..cell_count {
-      has_support = beside(cell).size < 4 or beside(cell).any(other => is_held[other])
-      is_held[cell] = tiles[cell] is not none and has_support
-    }
-  }
-
-  Floor {
-    tiles: List.filled_by(cell_count, cell => if is_held[cell] { tiles[cell] } else { none }),
-  }
-}
-
-fn beside(cell: Int) -> List<Int> {
-  (x, y) = (cell % side, cell / side)
-  [(x - 1, y), (x + 1, y), (x, y - 1), (x, y + 1)]
-    .filter(((a, b)) => 0 <= a < side and 0 <= b < side)
-    .map(((a, b)) => b * side + a)
 }
 
 test "a collapse matches the slow rules" (seed: u16) {

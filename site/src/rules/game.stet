@@ -1,6 +1,6 @@
-// The game between shots: whose turn it is, what a shot does, and who has won.
-import ./floor { Floor }
-import ./grid { Cell }
+// The game between shots: whose turn it is, what a shot and its tremor do, and who has won.
+import ./floor { Fall, Floor }
+import ./grid { Cell, cell_count, share_edge }
 import ./puck { Puck, Team }
 import ./slide { Shot, Slide, are_apart }
 
@@ -8,19 +8,30 @@ part proofs/game
 
 pub type Outcome = won(Team) | draw
 
-pub type Game { pub readonly floor: Floor, pub readonly pucks: List<Puck>, pub readonly turn: Team }
+pub const full_countdown = 5
+
+// How many more shots bring a tremor, if none of them costs a puck.
+pub type Countdown = Int where 1 <= it <= full_countdown
+
+// A game without tremors has no countdown.
+pub type Game {
+  pub readonly floor: Floor,
+  pub readonly pucks: List<Puck>,
+  pub readonly turn: Team,
+  pub readonly countdown: Countdown?,
+}
   // Between shots, nothing is left hanging: every tile has a path to the wall, and every puck has a
   // tile.
   claim @floor.is_settled()
   claim every puck in @pucks { @floor.has_tile(puck.cell()) }
 
 // Lets the floor collapse, and keeps the pucks that still have a tile.
-pub fn Game.new(floor: Floor, pucks: [Puck], turn: Team) -> Game {
-  claim result.floor == floor.collapsed() and result.turn == turn
+pub fn Game.new(floor: Floor, pucks: [Puck], turn: Team, countdown: Countdown? = none) -> Game {
+  claim result.floor == floor.collapsed() and result.turn == turn and result.countdown == countdown
   claim identical(result.pucks, pucks.filter(puck => result.floor.has_tile(puck.cell())))
 
   left = floor.collapsed()
-  Game { floor: left, pucks: pucks.filter(puck => left.has_tile(puck.cell())), turn }
+  Game { floor: left, pucks: pucks.filter(puck => left.has_tile(puck.cell())), turn, countdown }
 }
 
 pub fn Game.count(self, team: Team) -> Int { @pucks.count(puck => puck.team == team) }
@@ -51,8 +62,27 @@ pub fn Game.slide(self, shot: Shot) -> Slide {
   Slide(@floor, @pucks, shot)
 }
 
-// The game after a shot, or none if that shot isn't allowed.
-pub fn Game.after(self, shot: Shot) -> Game? {
+// The tiles that the next shot's tremor would take.
+pub fn Game.marked(self) -> List<Cell> {
+  claim every cell: Cell {
+    result.has(cell)
+      == (@countdown == 1
+        and @floor.has_tile(cell)
+        and any other: Cell { share_edge(cell, other) and not @floor.has_tile(other) })
+  }
+
+  var marked = List<Cell>()
+  if @countdown != 1 { return marked }
+  for cell in 0..cell_count {
+    if @floor.has_tile(cell) and @floor.is_on_rim(cell) { marked.push(cell) }
+  }
+
+  marked
+}
+
+// The game once a shot has played out, with its count untouched, or none if it isn't allowed.
+pub fn Game.before_tremor(self, shot: Shot) -> Game? {
+  claim if result is some(next) { next.countdown == @countdown }
   claim (result is not none)
     == ((any puck in @pucks { puck.id == shot.puck and puck.team == @turn })
       and any puck in @pucks { puck.team != @turn })
@@ -100,7 +130,7 @@ pub fn Game.after(self, shot: Shot) -> Game? {
 
   if not @allows(shot) { return none }
   slide = @slide(shot).finished()
-  next = Game(@floor.worn(slide.crossings), slide.pucks, @turn.rival())
+  next = Game(@floor.worn(slide.crossings), slide.pucks, @turn.rival(), countdown: @countdown)
 
   // These steps keep the search short.
   spec worn = @floor.worn(slide.crossings)
@@ -117,4 +147,21 @@ pub fn Game.after(self, shot: Shot) -> Game? {
 
   proof survivors_stay_apart(slide.pucks, @floor, next.floor)
   next
+}
+
+// The game after a shot and any tremor that it brings, or none if that shot isn't allowed.
+pub fn Game.after(self, shot: Shot) -> Game? {
+  settled = try @before_tremor(shot)
+  countdown = @countdown else return settled
+  if settled.pucks.size < @pucks.size { return Game { ..settled, countdown: full_countdown } }
+  if countdown > 1 { return Game { ..settled, countdown: countdown - 1 } }
+  Game(settled.floor.shaken(@marked()), settled.pucks, settled.turn, countdown: full_countdown)
+}
+
+// The tiles that a shot's tremor takes, and why, or none if it brings no tremor.
+pub fn Game.tremor(self, shot: Shot) -> List<Fall>? {
+  if @countdown != 1 { return none }
+  settled = try @before_tremor(shot)
+  if settled.pucks.size < @pucks.size { return none }
+  settled.floor.shaken(@marked()).falls()
 }

@@ -1,5 +1,7 @@
+import random
+import ./arena { Arena }
 import ./floor { patched }
-import ./helpers { puck_at }
+import ./helpers { beside, collapsed_slowly, puck_at }
 
 fn shoot(game: Game, puck: Int, heading: Int, power: Int) -> Game {
   game.after(Shot { puck, heading, power }) else panic("the shot was refused")
@@ -44,4 +46,71 @@ test "nobody can shoot a rival's puck, or one that isn't there" {
   game = Game(patched([]), [puck_at(0, 0, 0), puck_at(1, 9, 9)], :red)
   expect game.after(Shot { puck: 1, heading: 0, power: 10 }) is none
   expect game.after(Shot { puck: 2, heading: 0, power: 10 }) is none
+}
+
+test "a tremor takes the rim, however strong and even by the wall, but no tile at its corners" {
+  game = Game(patched(["59.95", "55955"]), [puck_at(0, 0, 9), puck_at(1, 9, 9)], :red, countdown: 1)
+  expect game.marked() == [1, 3, 13]
+  next = shoot(game, 0, 0, 5)
+  expect next.floor.tiles[..22] == patched(["5...5", "55.55"]).tiles[..22]
+  expect next.countdown == 5 and next.turn == :gold and next.marked().is_empty()
+}
+
+test "a shot that costs either side a puck puts the count back, with no tremor" {
+  pucks = [puck_at(0, 0, 0), puck_at(1, 3, 0), puck_at(2, 5, 3), puck_at(3, 9, 9)]
+  game = Game(patched(["55555."]), pucks, :red, countdown: each(1, 2, 5))
+  (puck, heading, loser) = each((0, 90, Team.gold), (2, 0, Team.red))
+  next = shoot(game, puck, heading, 30)
+  expect next.count(loser) == 1 and next.countdown == 5 and next.floor.tile_count() == 120
+  expect game.tremor(Shot { puck, heading, power: 30 }) is none
+}
+
+test "a tremor can win, lose or draw the game" {
+  (red, gold, outcome) =
+    each((8, 4, Outcome.won(:red)), (4, 8, Outcome.won(:gold)), (4, 6, Outcome.draw))
+  game = Game(patched(["55555."]), [puck_at(0, red, 1), puck_at(1, gold, 0)], :red, countdown: 1)
+  expect shoot(game, 0, 0, 5).outcome() == outcome
+}
+
+// A turn as the owner words it. It gives the floor, the pucks, the count, and what a tremor took.
+fn turn_slowly(game: Game, shot: Shot) -> (Floor, List<Puck>, Int?, Int?) {
+  slide = game.slide(shot).finished()
+  var floor = collapsed_slowly(slide.worn_floor())
+  var pucks = slide.pucks.filter(puck => floor.has_tile(puck.cell()))
+  before = game.countdown else return (floor, pucks, none, none)
+  count = if pucks.size == game.pucks.size { Int(before) - 1 } else { 5 }
+  if count > 0 { return (floor, pucks, count, none) }
+
+  standing = floor.tile_count()
+  for cell in 0..cell_count {
+    if beside(cell).any(other => game.floor.tiles[other] is none) { floor.tiles[cell] = none }
+  }
+
+  floor = collapsed_slowly(floor)
+  pucks.retain(puck => floor.has_tile(puck.cell()))
+  (floor, pucks, 5, standing - floor.tile_count())
+}
+
+test "every turn of a drawn game matches the slow rules" {
+  set_time_limit(120s)
+  (arena, has_tremors) = (each(Arena.all), each(true, false))
+  var rng = random.new(Int(arena)), tremors = 0
+  for _ in 0..40 {
+    var game = arena.opening(:red, has_tremors: has_tremors)
+    for _ in 0..30 {
+      if game.outcome() is not none { break }
+      own = rng.choice(game.pucks.filter(puck => puck.team == game.turn)) else panic("no puck")
+
+      // Most shots are gentle, so that the count runs out.
+      power = rng.between(5, if rng.chance(0.85) { 8 } else { 100 })
+      shot = Shot { puck: own.id, heading: rng.below(360), power }
+      (floor, pucks, count, taken) = turn_slowly(game, shot)
+      expect game.tremor(shot)?.size == taken
+      if taken is not none { tremors += 1 }
+      game = shoot(game, own.id, shot.heading, power)
+      expect game.floor == floor and game.pucks == pucks and game.countdown == count
+    }
+  }
+
+  expect if has_tremors { tremors >= 5 } else { tremors == 0 }
 }
