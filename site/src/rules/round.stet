@@ -10,8 +10,15 @@ import ./trick { Trick }
 
 part proofs/round
 
-// The computer, if there is one, plays Gold.
-pub data Duel { arena: Arena = :well, computer: Level? = :gentle, first: Team = :red }
+// The computer, if there is one, plays Gold. A duel that was saved before there were tremors has
+// no choice of them, and is played without.
+pub data Duel {
+  arena: Arena = :well,
+  computer: Level? = :gentle,
+  first: Team = :red,
+  has_tremors: Bool? = none,
+}
+
 Duel is Json
 
 pub type Setup = duel(Duel) | trick(Trick)
@@ -19,7 +26,7 @@ Setup is Json
 
 pub fn Setup.opening(self) -> Game {
   match self {
-    :duel(duel) => duel.arena.opening(duel.first)
+    :duel(duel) => duel.arena.opening(duel.first, has_tremors: duel.has_tremors == true)
     :trick(trick) => trick.opening()
   }
 }
@@ -32,12 +39,14 @@ pub fn Setup.rematch(self) -> Setup {
   }
 }
 
-// What a shot brought down: the tiles that crumbled, those that dropped as islands, and pucks.
+// What a shot brought down: the tiles that crumbled, those that dropped as islands, all that its
+// tremor took if it had one, and the pucks that were lost to either.
 pub data Report {
   shot: Shot,
   team: Team,
   crumbled: Int,
   cut_off: Int,
+  tremor: Int?,
   red_lost: Int,
   gold_lost: Int,
 }
@@ -166,7 +175,8 @@ pub fn Round.after(self, shot: Shot) -> Round? {
       and round.reports.last() is some(report)
       and report.shot == shot
       and report.team == @game.turn
-      and report.crumbled + report.cut_off
+      and report.tremor == @game.tremor(shot)?.size
+      and report.crumbled + report.cut_off + (report.tremor else 0)
         == @game.floor.tile_count() - round.game.floor.tile_count()
       and every team: Team {
         report.lost_by(team) == @game.count(team) - round.game.count(team)
@@ -181,6 +191,7 @@ pub fn Round.after(self, shot: Shot) -> Round? {
     team: @game.turn,
     crumbled: falls.count(fall => fall.cause != :cut_off),
     cut_off: falls.count(fall => fall.cause == :cut_off),
+    tremor: @game.tremor(shot)?.size,
     red_lost: @game.count(:red) - next.count(:red),
     gold_lost: @game.count(:gold) - next.count(:gold),
   }
