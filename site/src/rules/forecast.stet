@@ -8,6 +8,7 @@ import ./vector { Vector }
 pub type Ending = stops | falls | hits(place: Vector, direction: Vector)
 
 // The `doomed` tiles fall whatever happens after a hit, since more wear can only bring down more.
+// A hit may cost a puck and call a tremor off, so they only take in the tremor if there's no hit.
 pub data Forecast {
   path: List<Vector>,
   end: Vector,
@@ -22,9 +23,12 @@ pub fn Forecast.new(game: Game, shot: Shot) -> Forecast {
   while not slide.is_over() and slide.bumps.all(bump => bump.obstacle == :wall) { slide.tick() }
 
   puck = slide.pucks[shooter]
-  doomed = slide.worn_floor().falls().map(fall => fall.cell)
-  ending: Ending = if first_hit(game, slide) is some(hit) {
-    hit
+  hit = first_hit(game, slide)
+  var falls = slide.worn_floor().falls()
+  if hit is none and game.tremor(shot) is some(more) { falls += more }
+  doomed = falls.map(fall => fall.cell)
+  ending: Ending = if hit is some(knock) {
+    knock
   } else if doomed.has(puck.cell()) or not game.floor.has_tile(puck.cell()) {
     :falls
   } else {

@@ -1,6 +1,7 @@
 import random
 import ./arena { Arena }
 import ./floor { patched }
+import ./game { Countdown }
 import ./helpers { puck_at }
 import ./puck { Puck }
 import ./slide { Heading, Power }
@@ -34,10 +35,28 @@ test "a forecast warns of a puck that cuts away its own ground" {
   expect forecast.ending == :falls and forecast.doomed == [14, 24, 25]
 }
 
+test "a forecast takes in a tremor, unless the shot hits a puck or costs one" {
+  game = Game(patched(["55555."]), [puck_at(0, 1, 0), puck_at(1, 1, 3)], :red, countdown: 1)
+  (heading, power, doomed, does_fall) = each(
+    (90, 10, "4 6 16", false),
+    (90, 15, "4 6 16", true),
+    (90, 30, "", true),
+    (180, 15, "", false),
+  )
+
+  forecast = Forecast(game, Shot { puck: 0, heading, power })
+  expect forecast.doomed.map(cell => "{cell}").join(" ") == doomed
+    and (forecast.ending == :falls) == does_fall
+}
+
 test "what a forecast promises comes true" (arena: Arena, strokes: List<(u8, Heading, Power)>) {
   var game = arena.opening(:red)
+
+  // Either there are no tremors, or one is due at every shot.
+  countdown: Countdown? = each(none, some(1))
   for (pick, heading, power) in strokes {
     if game.outcome() is not none { break }
+    game = Game(game.floor, game.pucks, game.turn, countdown: countdown)
     own = game.pucks.filter(puck => puck.team == game.turn)
     shot = Shot { puck: own[Int(pick) % own.size].id, heading, power }
     forecast = Forecast(game, shot)
