@@ -23,6 +23,19 @@ test "the computer cuts a neck, when that's the way to drop two pucks" {
   expect after_choice(game, :sharp, each(0..4)).outcome() == :won(:gold)
 }
 
+test "at every level, the computer leaves a marked tile, and lets the tremor take its rival" {
+  pucks = [puck_at(0, 5, 4), puck_at(1, 5, 6)]
+  game = Game(Arena.flagstones.opening(:gold).floor, pucks, :gold, countdown: 1)
+  expect after_choice(game, each(Level.all), each(0..4)).outcome() == :won(:gold)
+}
+
+test "the computer scores a shot by what's left after its tremor" {
+  pucks = [puck_at(0, 9, 9), puck_at(1, 3, 0)]
+  onto_the_rim = Shot { puck: 1, heading: 90, power: 5 }
+  expect score(Game(patched(["55555."]), pucks, :gold, countdown: 1), onto_the_rim) == -1000.0
+  expect score(Game(patched(["55555."]), pucks, :gold, countdown: 2), onto_the_rim) > -100.0
+}
+
 test "whole games end, and the ruthless level beats the gentle one" {
   set_time_limit(120s)
   var wins = 0
