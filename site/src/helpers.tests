@@ -1,5 +1,5 @@
 // Ways for page tests to start a game, take a shot and read the floor.
-import test_tabs { BrowserTab, css, open_tab }
+import test_tabs { BrowserTab, becomes_true, css, open_tab }
 
 // Sound needs a real browser, which is far slower than the simulated one, so most tests go without.
 pub fn open_page() -> BrowserTab {
@@ -8,14 +8,25 @@ pub fn open_page() -> BrowserTab {
   tab
 }
 
-pub fn open_game(rival: Str = "A friend", floor: Str = "The Well") -> BrowserTab {
+pub fn open_game(
+  rival: Str = "A friend",
+  floor: Str = "The Well",
+  has_tremors: Bool = true,
+) -> BrowserTab {
   tab = open_page()
-  start_game(tab, rival: rival, floor: floor)
+  start_game(tab, rival: rival, floor: floor, has_tremors: has_tremors)
   tab
 }
 
-pub fn start_game(tab: BrowserTab, rival: Str = "A friend", floor: Str = "The Well") {
-  for button in ["New game", rival, floor, "Start"] { tab.click(button) }
+pub fn start_game(
+  tab: BrowserTab,
+  rival: Str = "A friend",
+  floor: Str = "The Well",
+  has_tremors: Bool = true,
+) {
+  for button in ["New game", rival, floor] { tab.click(button) }
+  if tab.is_checked("Tremors") != has_tremors { tab.click("Tremors") }
+  tab.click("Start")
 }
 
 // What one row of the floor shows, with a dot for each gap.
@@ -44,6 +55,27 @@ pub fn strike(tab: BrowserTab, puck: Int, heading: Int, power: Int) {
   line_up(tab, puck, heading, power)
   tab.click("Shoot")
 }
+
+// Takes each shot, and waits for its turn to end.
+pub fn play(tab: BrowserTab, shots: [(Int, Int, Int)]) {
+  for (puck, heading, power) in shots {
+    before = tab.count(css("ol li"))
+    strike(tab, puck, heading, power)
+    expect becomes_true(20s, () => tab.count(css("ol li")) > before)
+  }
+}
+
+// On The Well, these bring the count down to 1, and nothing falls.
+pub const quiet_start = [(1, 180, 5), (1, 0, 5), (4, 180, 5), (4, 0, 5)]
+
+pub fn open_before_tremor(has_tremors: Bool = true) -> BrowserTab {
+  tab = open_game(has_tremors: has_tremors)
+  tab.set_frame_rate(10)
+  play(tab, quiet_start)
+  tab
+}
+
+pub fn latest_report(tab: BrowserTab) -> List<Text> { tab.texts(css("ol li:first-child > *")) }
 
 pub fn line_up(tab: BrowserTab, puck: Int, heading: Int, power: Int) {
   tab.click("Puck {puck}")

@@ -19,7 +19,9 @@ Saved is Json
 
 fn Saved.game(self) -> (Setup, List<SavedShot>, Int) { (@setup, @shots, @seed) }
 
-live saved = storage.slot("the-hole-keeps-growing", Saved {}, on.outside_change: check_game())
+const first_visit = Saved { setup: :duel(Duel { has_tremors: true }) }
+
+live saved = storage.slot("the-hole-keeps-growing", first_visit, on.outside_change: check_game())
 
 // The saved game, as this tab last read or wrote it.
 var known_game = @saved.value.game()
@@ -49,8 +51,12 @@ task read_on_waking {
   }
 }
 
-// The choices that the next new game starts from.
-pub live last_duel = @saved.value.last_duel
+// The choices that the next new game starts from. Tremors are on until someone has chosen.
+pub live last_duel = Duel {
+  ..@saved.value.last_duel,
+  has_tremors: @saved.value.last_duel.has_tremors else true,
+}
+
 pub live solved = @saved.value.solved
 pub live is_muted = @saved.value.is_muted
 

@@ -1,6 +1,8 @@
 import random
 import test_tabs { BrowserTab, becomes_true, css, open_tab, role, wait }
-import ./helpers { line_up, open_game, open_page, open_trick, place_of, row, start_game, strike }
+import ./helpers {
+  line_up, open_game, open_page, open_trick, place_of, play, row, start_game, strike,
+}
 import ./rules/arena { Arena }
 import ./rules/slide { Tracking }
 
@@ -202,6 +204,50 @@ test "solved tricks, and the choices for a game, are remembered" {
   tab.click("Close")
   tab.click("New game")
   expect tab.texts(css(".choice[aria-pressed=true] b")) == ["Sharp", "Lace"]
+}
+
+fn offers_tremors(tab: BrowserTab) -> Bool {
+  tab.click("New game")
+  is_on = tab.is_checked("Tremors")
+  tab.click("Cancel")
+  is_on
+}
+
+test "a save from before tremors plays on without them, and is no choice of them" {
+  set_time_limit(120s)
+  duel = `{"arena":"well","computer":null,"first":"red"}`
+  pair = `{"puck":0,"heading":180,"power":5,"tracking":"whole_line"},{"puck":4,"heading":0,"power":5,"tracking":"whole_line"}`
+  shots = List.filled(6, pair).join(",")
+  tab = open_saved(
+    "\{\"setup\":\{\"duel\":{duel}},\"shots\":[{shots}],\"last_duel\":{duel},\"solved\":[\"the_neck\"],\"is_muted\":true,\"seed\":7}"
+  )
+  tab.set_frame_rate(4)
+  expect tab.count(css("ol li")) == 12 and tab.count(css(".tile")) == 120
+  for number in 0..5 {
+    if number == 2 { tab.reload() }
+    play(tab, [(1, 180, 5), (1, 0, 5)])
+  }
+
+  tab.reload()
+  expect tab.count(css("ol li")) == 22 and tab.count(css(".tile")) == 120
+  tab.click("Trick shots")
+  expect tab.texts(css(".choice:has(.solved) b")) == ["The Neck"]
+  tab.click("Close")
+  expect offers_tremors(tab)
+
+  start_game(tab, has_tremors: false)
+  tab.reload()
+  expect not offers_tremors(tab)
+}
+
+test "the choice of tremors outlasts a trick, and Cancel doesn't change it" {
+  expect offers_tremors(open_page())
+  has_tremors = each(true, false)
+  _ = open_game(has_tremors: has_tremors)
+  tab = open_trick("The Neck")
+  for button in ["New game", "Tremors", "Cancel"] { tab.click(button) }
+  tab.reload()
+  expect offers_tremors(tab) == has_tremors
 }
 
 test "a new game in one tab is the game in the others, which warn before they end it" {

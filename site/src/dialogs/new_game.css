@@ -1,4 +1,5 @@
 .rivals, .arenas { display: grid; grid-template-columns: repeat(4, 1fr); gap: 0.6rem }
+.tremors { display: flex; flex-wrap: wrap; gap: 0.2rem 0.6rem; align-items: center; margin: 1rem 0 0 }
 
 @media (max-width: 36rem) {
   .rivals { grid-template-columns: 1fr 1fr }

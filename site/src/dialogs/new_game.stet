@@ -48,6 +48,18 @@ pub view NewGame(on.close) {
         </button>
       }
     </div>
+    <label class="tremors">
+      <input
+        type="checkbox"
+        role="switch"
+        aria-label="Tremors"
+        aria-describedby="about-tremors"
+        checked={@duel.has_tremors == true}
+        on.change={@duel.has_tremors = checked}
+      />
+      <b>"Tremors"</b>
+      <small id="about-tremors">"Five shots in a row with no puck lost, and the rim falls."</small>
+    </label>
     <footer>
       if session.is_under_way { <small>"This ends the game that you're playing."</small> }
       <button on.click={on.close()}>"Cancel"</button>

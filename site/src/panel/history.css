@@ -8,4 +8,5 @@ ol { margin: 0; padding: 0; list-style: none }
 ol li { display: grid; grid-template-columns: 4.4rem 1fr; padding: 0.4rem 0; border-bottom: 1px solid var(--line) }
 ol li:first-child { color: var(--foreground) }
 b { color: var(--team) }
-em { grid-column: 2; color: var(--team); font-style: normal }
+span, em { grid-column: 2 }
+em { color: var(--team); font-style: normal }

@@ -13,6 +13,9 @@ pub view History() {
         <li data-team={report.team.name}>
           <b>"{i + 1}. {report.team.label}"</b>
           <span>{damage(report)}</span>
+          if report.tremor is some(tiles) {
+            <span>"A tremor took {tiles.with_noun("tile", "tiles")}."</span>
+          }
           for team in Team.all {
             lost = report.lost_by(team)
             if lost > 0 {
@@ -37,5 +40,6 @@ view Primer() {
 fn damage(report: Report) -> Text {
   crumbled = "{report.crumbled.with_noun("tile", "tiles")} crumbled"
   if report.cut_off > 0 { return "{crumbled}, cutting off {report.cut_off} more." }
-  if report.crumbled > 0 { "{crumbled}." } else { "The floor held." }
+  if report.crumbled > 0 { return "{crumbled}." }
+  if report.tremor is none { "The floor held." } else { "Nothing crumbled." }
 }

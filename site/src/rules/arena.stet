@@ -14,7 +14,12 @@ pub table Arena | label: Str   | blurb: Str {
 // Each floor looks the same from both ends, so Gold's pucks are Red's turned halfway round.
 pub fn Arena.opening(self, first: Team, has_tremors: Bool = false) -> Game {
   pucks = set_out(@red_cells(), @red_cells().map(cell => cell_count - 1 - cell))
-  Game(Floor.drawn(@picture()), pucks, first, countdown: if has_tremors { full_countdown } else { none })
+  Game(
+    Floor.drawn(@picture()),
+    pucks,
+    first,
+    countdown: if has_tremors { full_countdown } else { none },
+  )
 }
 
 fn Arena.red_cells(self) -> List<Cell> {
