@@ -57,7 +57,7 @@ pub fn strike(tab: BrowserTab, puck: Int, heading: Int, power: Int) {
 }
 
 // Takes each shot, and waits for its turn to end.
-pub fn play(tab: BrowserTab, shots: [(Int, Int, Int)]) {
+pub fn play_out(tab: BrowserTab, shots: [(Int, Int, Int)]) {
   for (puck, heading, power) in shots {
     before = tab.count(css("ol li"))
     strike(tab, puck, heading, power)
@@ -71,7 +71,7 @@ pub const quiet_start = [(1, 180, 5), (1, 0, 5), (4, 180, 5), (4, 0, 5)]
 pub fn open_before_tremor(has_tremors: Bool = true) -> BrowserTab {
   tab = open_game(has_tremors: has_tremors)
   tab.set_frame_rate(10)
-  play(tab, quiet_start)
+  play_out(tab, quiet_start)
   tab
 }
 

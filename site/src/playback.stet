@@ -1,4 +1,4 @@
-// Shows a shot as it plays out: the slide, then the cracks, and last of all the islands.
+// Shows a shot as it plays out: the slide, then the cracks, then the islands, and last any tremor.
 import ./rules/floor { Cause, Fall }
 import ./rules/grid { Cell }
 import ./rules/slide { Slide, ticks_a_second }
@@ -11,16 +11,29 @@ const crack_step = 110ms
 // These match the lengths of the animations in the board's style sheets.
 const crumble_time = 700ms
 const island_time = 1700ms
+const shake_time = 900ms
 
 // This is none between shots.
 pub var scene: Scene? = none
 
 pub fn clear() { @scene = none }
 
-pub fn play(take slide: Slide) {
+pub fn play(take slide: Slide, take tremor: List<Fall>?) {
   sound.play(:strike)
   falls = await show_slide(slide)
   await sleep(breath)
+  await show_collapse(falls)
+  if tremor is some(taken) { await show_tremor(taken) }
+}
+
+fn show_tremor(falls: [Fall]) {
+  change(scene => scene.shake())
+  sound.play(:rumble)
+  await sleep(shake_time)
+  await show_collapse(falls)
+}
+
+fn show_collapse(falls: [Fall]) {
   await show_cracks(falls)
 
   island = cells_of(falls, :cut_off)

@@ -1,7 +1,7 @@
 import random
 import test_tabs { BrowserTab, becomes_true, css, open_tab, role, wait }
 import ./helpers {
-  line_up, open_game, open_page, open_trick, place_of, play, row, start_game, strike,
+  line_up, open_game, open_page, open_trick, place_of, play_out, row, start_game, strike,
 }
 import ./rules/arena { Arena }
 import ./rules/slide { Tracking }
@@ -225,7 +225,7 @@ test "a save from before tremors plays on without them, and is no choice of them
   expect tab.count(css("ol li")) == 12 and tab.count(css(".tile")) == 120
   for number in 0..5 {
     if number == 2 { tab.reload() }
-    play(tab, [(1, 180, 5), (1, 0, 5)])
+    play_out(tab, [(1, 180, 5), (1, 0, 5)])
   }
 
   tab.reload()

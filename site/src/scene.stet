@@ -18,6 +18,7 @@ pub data Scene {
   crumbled: List<LooseTile> = [],
   island: List<LooseTile> = [],
   castaways: List<Puck> = [],
+  is_tremor: Bool = false,
 }
 
 pub fn Scene.at_rest(game: Game) -> Scene { Scene { floor: game.floor, pucks: game.pucks } }
@@ -47,6 +48,12 @@ pub fn Scene.drop_island(edit self, cells: [Cell]) {
   for cell in cells { @island.push(loosen(edit @floor, cell)) }
   @castaways = @pucks.filter(puck => cells.has(puck.cell()))
   @pucks.retain(puck => not cells.has(puck.cell()))
+}
+
+// The shot's own island has gone by now, and the tremor's has to start its fall afresh.
+pub fn Scene.shake(edit self) {
+  @is_tremor = true
+  @island.clear()
 }
 
 // How many pucks have gone over an edge, or had their tile crumble under them.

@@ -21,6 +21,7 @@ pub var last_shot: Shot? = none
 
 pub live game = @round.game
 pub live scene = playback.scene else Scene.at_rest(@game)
+pub live is_tremor = @scene.is_tremor
 pub live is_under_way = not @round.is_over() and (shoot.running or not @round.reports.is_empty())
 pub live is_computers_turn = not shoot.running and @round.computer_to_play() is not none
 pub live is_players_turn = not shoot.running and not @is_computers_turn and not @round.is_over()
@@ -33,7 +34,7 @@ pub action shoot(shot: Shot) {
   // Saving first means that a reload can't take back a shot that's going badly.
   if not saves.keep(next) { return }
   @last_shot = shot
-  await playback.play(@game.slide(shot))
+  await playback.play(@game.slide(shot), @game.tremor(shot))
   playback.clear()
   @round = next
   if next.has_human_winner() { sound.play(:fanfare) }

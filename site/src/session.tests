@@ -125,7 +125,7 @@ test "the page shows the game that the rules give, as each shot ends and after a
   set_time_limit(120s)
   arena = each(Arena.all)
   var rng = random.new(Int(arena))
-  tab = open_game(floor: arena.label)
+  tab = open_game(floor: arena.label, has_tremors: false)
   tab.set_frame_rate(rng.between(10, 30))
   var position = arena.opening(:red)
   for number in 1..=6 {

@@ -1,5 +1,5 @@
 import test_tabs { css, open_tab, wait }
-import ./helpers { strike }
+import ./helpers { latest_report, open_before_tremor, play_out, strike }
 
 test "a real browser accepts the sounds of a whole shot" with test_tabs {
   set_time_limit(120s)
@@ -10,4 +10,12 @@ test "a real browser accepts the sounds of a whole shot" with test_tabs {
   strike(tab, 1, 38, 100)
   wait(6s)
   expect tab.is_visible("Solved!") and tab.browser_messages().is_empty()
+}
+
+test "a real browser accepts a tremor's rumble" with test_tabs {
+  set_time_limit(120s)
+  tab = open_before_tremor()
+  tab.click("Sound")
+  play_out(tab, [(2, 180, 5)])
+  expect latest_report(tab).has("A tremor took 4 tiles.") and tab.browser_messages().is_empty()
 }

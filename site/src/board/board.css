@@ -13,3 +13,9 @@ svg.ready:active { cursor: grabbing }
 
 svg:focus { outline: none }
 svg:focus-visible { outline: 2px solid #6f6890; outline-offset: 1px }
+
+@media (prefers-reduced-motion: no-preference) {
+  svg.shaking { animation: shake 0.15s linear 6 }
+}
+
+@keyframes shake { 20% { translate: -5px 2px } 45% { translate: 4px -3px } 75% { translate: 3px 3px } }

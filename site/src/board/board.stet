@@ -20,6 +20,7 @@ pub view Board() {
     autofocus
     aria-label="The floor"
     class.ready={session.is_players_turn}
+    class.shaking={session.is_tremor}
     on.keydown={keys.press(event)}
     on.pointerdown={if event.button == 0 { aim.grab(event.id, place_of(event)) }}
     on.pointermove={aim.drag(event.id, place_of(event))}

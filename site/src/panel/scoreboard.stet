@@ -33,6 +33,7 @@ fn status() -> Text {
   if session.game.outcome() == :draw { return "Nobody has a puck left." }
   if session.round.is_over() { return "That was your one shot." }
   if session.is_computers_turn { return "The computer is taking aim…" }
+  if session.is_tremor { return "A tremor shakes the floor…" }
   if not session.is_players_turn { return "{session.game.turn.label} shoots…" }
   if session.round.setup is :trick(trick) { return "{trick.label}: {trick.hint}" }
   "{session.game.turn.label} to shoot. Pull a puck back, and let go."
