@@ -75,6 +75,9 @@ pub fn open_before_tremor(has_tremors: Bool = true) -> BrowserTab {
   tab
 }
 
+// What the count says, which is nothing without tremors.
+pub fn count_shown(tab: BrowserTab) -> Text { tab.texts(css(".count")).join("") }
+
 pub fn latest_report(tab: BrowserTab) -> List<Text> { tab.texts(css("ol li:first-child > *")) }
 
 pub fn line_up(tab: BrowserTab, puck: Int, heading: Int, power: Int) {

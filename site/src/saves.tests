@@ -1,7 +1,7 @@
 import random
 import test_tabs { BrowserTab, becomes_true, css, open_tab, role, wait }
 import ./helpers {
-  line_up, open_game, open_page, open_trick, place_of, play_out, row, start_game, strike,
+  count_shown, line_up, open_game, open_page, open_trick, place_of, play_out, row, start_game, strike,
 }
 import ./rules/arena { Arena }
 import ./rules/slide { Tracking }
@@ -222,7 +222,7 @@ test "a save from before tremors plays on without them, and is no choice of them
     "\{\"setup\":\{\"duel\":{duel}},\"shots\":[{shots}],\"last_duel\":{duel},\"solved\":[\"the_neck\"],\"is_muted\":true,\"seed\":7}"
   )
   tab.set_frame_rate(4)
-  expect tab.count(css("ol li")) == 12 and tab.count(css(".tile")) == 120
+  expect tab.count(css("ol li")) == 12 and tab.count(css(".tile")) == 120 and count_shown(tab) == ""
   for number in 0..5 {
     if number == 2 { tab.reload() }
     play_out(tab, [(1, 180, 5), (1, 0, 5)])

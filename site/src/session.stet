@@ -21,6 +21,7 @@ pub var last_shot: Shot? = none
 
 pub live game = @round.game
 pub live scene = playback.scene else Scene.at_rest(@game)
+pub live marked = @game.marked().filter(cell => @scene.floor.has_tile(cell))
 pub live is_tremor = @scene.is_tremor
 pub live is_under_way = not @round.is_over() and (shoot.running or not @round.reports.is_empty())
 pub live is_computers_turn = not shoot.running and @round.computer_to_play() is not none

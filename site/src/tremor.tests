@@ -62,6 +62,7 @@ test "a tremor can drop an island with the pucks on it, and win the game" {
   tab = open_game(floor: "Rafts")
   tab.set_frame_rate(10)
   play_out(tab, [(1, 0, 5), (1, 270, 20), (1, 90, 5), (1, 180, 5)])
+  expect tab.count(css(".marked")) == 9
   strike(tab, 3, 0, 10)
   expect becomes_true(10s, () => tab.count(css(".island .tile")) == 14)
   expect tab.count(css(".island .puck[data-team=gold], .sinking")) == 4

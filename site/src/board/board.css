@@ -3,6 +3,7 @@ svg {
   width: 100%;
   border-radius: 2.4%;
   box-shadow: 0 1.5rem 5rem -1rem #000;
+  scroll-margin-top: 1rem;  /* The count stands above it. */
   touch-action: none;
   user-select: none;
   -webkit-user-select: none;

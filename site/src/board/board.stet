@@ -3,7 +3,8 @@ import ../aim
 import ../keys
 import ../session
 import ./coach { Coach }
-import ./guide { Guide }
+import ./guide { Guide, Stripes }
+import ./omens { Count, MarkedTiles }
 import ./pucks { Halo, Piece }
 import ./room { Depths, Paints, Wall }
 import ./scale { picture_size, place_of, wall_width }
@@ -19,6 +20,7 @@ pub view Board() {
     tabindex="0"
     autofocus
     aria-label="The floor"
+    aria-describedby="tremor-warning"
     class.ready={session.is_players_turn}
     class.shaking={session.is_tremor}
     on.keydown={keys.press(event)}
@@ -37,6 +39,8 @@ pub view Board() {
     <Tiles floor={session.scene.floor}/>
     <Wall/>
     <Marks scene={session.scene}/>
+    if aim.forecast is some(forecast) { <Stripes forecast={forecast}/> }
+    <MarkedTiles cells={session.marked}/>
     if aim.forecast is some(forecast) { <Guide forecast={forecast} floor={session.game.floor}/> }
     if aim.pull is some(pull) { <Sling pull={pull}/> }
     if aim.puck is some(picked) { <Halo puck={picked}/> }
@@ -47,4 +51,5 @@ pub view Board() {
       <Coach puck={picked}/>
     }
   </svg>
+  <Count/>
 }

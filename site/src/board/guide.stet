@@ -5,15 +5,19 @@ import ../rules/grid { Cell }
 import ../rules/puck { cell_under }
 import ./scale { moved_to, moved_to_cell, point }
 
+// These go beneath a tremor's marks, and the rest of the guide goes above them.
+pub view Stripes(forecast: Forecast) {
+  for cell in Set.of(forecast.crossed) key cell { <Square class="crossed" cell={cell}/> }
+  for cell in forecast.doomed key cell { <Square class="doomed" cell={cell}/> }
+}
+
 pub view Guide(forecast: Forecast, floor: Floor) {
   line = forecast.path.map(point).join(" ")
 
   <g class="guide">
-    for cell in Set.of(forecast.crossed) key cell { <Square class="crossed" cell={cell}/> }
-    for cell in forecast.doomed key cell { <Square class="doomed" cell={cell}/> }
     <polyline class="casing" points={line}/>
     <polyline class="track" points={line}/>
-    // The marks would hide these tiles' numbers, so they're written again on top.
+    // The line and the stripes would hide these tiles' numbers, so they're written again on top.
     for cell in Set.of(forecast.crossed + forecast.doomed) key cell {
       <Number cell={cell} floor={floor}/>
     }

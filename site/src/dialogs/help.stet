@@ -1,7 +1,7 @@
 // The rules, with pictures that the game's own code works out.
 import widgets/dialog { Dialog }
 import widgets/shortcuts { Sheet }
-import ../board/guide { Guide }
+import ../board/guide { Guide, Stripes }
 import ../board/pucks { Piece }
 import ../board/tiles { Tiles }
 import ../keys
@@ -52,11 +52,13 @@ pub view Help(on.close) {
 // A corner of a floor, where Red is aiming along the second row.
 view Lesson(rows: [Str], gold: [Cell], power: Power, children: view()) {
   game = Game(patched(rows), set_out([cell_at(0, 1)], gold), :red)
+  forecast = Forecast(game, Shot { puck: 0, heading: 90, power })
 
   <figure>
     <svg viewBox="0 0 300 300" aria-hidden="true" data-team="red">
       <Tiles floor={game.floor}/>
-      <Guide forecast={Forecast(game, Shot { puck: 0, heading: 90, power })} floor={game.floor}/>
+      <Stripes forecast={forecast}/>
+      <Guide forecast={forecast} floor={game.floor}/>
       for puck in game.pucks {
         <Piece puck={puck} strength={game.floor.tiles[puck.cell()]}/>
       }
