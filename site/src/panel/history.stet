@@ -13,9 +13,7 @@ pub view History() {
         <li data-team={report.team.name}>
           <b>"{i + 1}. {report.team.label}"</b>
           <span>{damage(report)}</span>
-          if report.tremor is some(tiles) {
-            <span>"A tremor took {tiles.with_noun("tile", "tiles")}."</span>
-          }
+          if tremor_damage(report) is some(sentence) { <span>{sentence}</span> }
           for team in Team.all {
             lost = report.lost_by(team)
             if lost > 0 {
@@ -42,4 +40,8 @@ fn damage(report: Report) -> Text {
   if report.cut_off > 0 { return "{crumbled}, cutting off {report.cut_off} more." }
   if report.crumbled > 0 { return "{crumbled}." }
   if report.tremor is none { "The floor held." } else { "Nothing crumbled." }
+}
+
+fn tremor_damage(report: Report) -> Text? {
+  report.tremor.map(tiles => "A tremor took {tiles.with_noun("tile", "tiles")}.")
 }

@@ -65,6 +65,13 @@ test "a shot that costs either side a puck puts the count back, with no tremor" 
   expect game.tremor(Shot { puck, heading, power: 30 }) is none
 }
 
+test "a tremor still comes when the shot has already crumbled every marked tile" {
+  game = Game(patched([".2", "2"]), [puck_at(0, 1, 0), puck_at(1, 9, 9)], :red, countdown: 1)
+  expect game.tremor(Shot { puck: 0, heading: 225, power: 15 })?.size == 0
+  next = shoot(game, 0, 225, 15)
+  expect next.floor.tile_count() == 118 and next.pucks.size == 2 and next.countdown == 5
+}
+
 test "a tremor can win, lose or draw the game" {
   (red, gold, outcome) =
     each((8, 4, Outcome.won(:red)), (4, 8, Outcome.won(:gold)), (4, 6, Outcome.draw))
