@@ -2,12 +2,13 @@
 import widgets/dialog { Dialog }
 import widgets/shortcuts { Sheet }
 import ../board/guide { Guide, Stripes }
+import ../board/omens { MarkedTiles }
 import ../board/pucks { Piece }
 import ../board/tiles { Tiles }
 import ../keys
 import ../rules/floor { patched }
 import ../rules/forecast { Forecast }
-import ../rules/game { Game }
+import ../rules/game { Countdown, Game }
 import ../rules/grid { Cell, cell_at }
 import ../rules/puck { set_out }
 import ../rules/slide { Power, Shot }
@@ -17,7 +18,7 @@ pub view Help(on.close) {
     <h2 tabindex="-1" autofocus>"How to play"</h2>
     <p>
       "Pull one of your pucks back, and let go. To call a shot off, slide back to where you began. "
-      "The last player with a puck wins, and if both lose their last in one shot, it's a draw."
+      "The last player with a puck wins, and if both lose their last in one turn, it's a draw."
     </p>
     <div class="lessons">
       <Lesson rows={["55555", "44444", "44344", "44444", "54444"]} gold={[]} power={15}>
@@ -40,6 +41,17 @@ pub view Help(on.close) {
         <b>"Islands drop. "</b>
         "Every tile needs a path to the wall, from edge to edge. Cut the neck, and the rest goes with it."
       </Lesson>
+      <Lesson
+        rows={["44444", "44444", "44444", "44.44", "44444"]}
+        gold={[cell_at(4, 4)]}
+        power={5}
+        countdown={1}
+      >
+        <b>"Tremors take the rim. "</b>
+        "In a duel with tremors, the count above the floor runs down from 5, by one a shot. A lost puck puts it back to 5. "
+        "At 1, each tile that shares an edge with a hole gets white corners. Unless that shot costs a puck, a tremor then takes them all, however strong. "
+        "Cracks run and islands drop as usual, and the count starts again. You can turn tremors off in New game."
+      </Lesson>
     </div>
     <details>
       <summary>"Keys, for when the floor has the focus"</summary>
@@ -50,14 +62,21 @@ pub view Help(on.close) {
 }
 
 // A corner of a floor, where Red is aiming along the second row.
-view Lesson(rows: [Str], gold: [Cell], power: Power, children: view()) {
-  game = Game(patched(rows), set_out([cell_at(0, 1)], gold), :red)
+view Lesson(
+  rows: [Str],
+  gold: [Cell],
+  power: Power,
+  countdown: Countdown? = none,
+  children: view(),
+) {
+  game = Game(patched(rows), set_out([cell_at(0, 1)], gold), :red, countdown: countdown)
   forecast = Forecast(game, Shot { puck: 0, heading: 90, power })
 
   <figure>
     <svg viewBox="0 0 300 300" aria-hidden="true" data-team="red">
       <Tiles floor={game.floor}/>
       <Stripes forecast={forecast}/>
+      <MarkedTiles cells={game.marked()}/>
       <Guide forecast={forecast} floor={game.floor}/>
       for puck in game.pucks {
         <Piece puck={puck} strength={game.floor.tiles[puck.cell()]}/>
