@@ -1,14 +1,12 @@
 // The shot that a player is lining up.
 import ./pull { Pull }
+import ./rules/first_aim { made_safe, toward_rival }
 import ./rules/forecast { Forecast }
-import ./rules/game { Game }
 import ./rules/puck { Puck }
 import ./rules/slide { Shot, full_power, least_power }
 import ./rules/vector { Vector }
 import ./session
 import ./sound
-
-const first_power = 20
 
 // A press within this many tiles of a puck picks it, since fingers aren't exact.
 const reach = 0.9
@@ -26,9 +24,16 @@ pub live is_untouched = @chosen is none
 
 pub live own_pucks = session.game.pucks.filter(puck => puck.team == session.game.turn)
 
+// This can take a search, so it's kept apart from all that changes as a player aims.
+live suggested: Shot? = if session.is_players_turn {
+  @own_pucks.first().map(starting_shot)
+} else {
+  none
+}
+
 // This is none unless it's a player's turn.
 pub live shot: Shot? = if session.is_players_turn {
-  @pull?.shot() else @chosen else @own_pucks.first().map(puck => toward_rival(puck, session.game))
+  @pull?.shot() else @chosen else @suggested
 } else {
   none
 }
@@ -44,15 +49,13 @@ pub live forecast: Forecast? = if @pull is some(pull) and pull.shot() is none {
   @shown.map(shot => Forecast(session.game, shot))
 }
 
-fn toward_rival(puck: Puck, game: Game) -> Shot {
-  gaps =
-    game.pucks.filter(other => other.team != puck.team).map(other => other.position - puck.position)
-  nearest = gaps.min_by(gap => gap.length()) else panic("there's no rival left")
-  Shot { puck: puck.id, heading: nearest.degrees(), power: first_power }
+fn starting_shot(own: Puck) -> Shot {
+  usual = toward_rival(own, session.game)
+  if session.round.setup is :duel(_) { made_safe(usual, session.game) } else { usual }
 }
 
 pub fn pick(own: Puck) {
-  if @shot is some(shot) and shot.puck != own.id { @chosen = toward_rival(own, session.game) }
+  if @shot is some(shot) and shot.puck != own.id { @chosen = starting_shot(own) }
 }
 
 pub fn pick_next() {
