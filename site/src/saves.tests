@@ -1,7 +1,8 @@
 import random
 import test_tabs { BrowserTab, becomes_true, css, open_tab, role, wait }
 import ./helpers {
-  count_shown, line_up, open_game, open_page, open_trick, place_of, play_out, row, start_game, strike,
+  count_shown, line_up, open_game, open_page, open_trick, place_of, play_out, row, start_game,
+  strike,
 }
 import ./rules/arena { Arena }
 import ./rules/slide { Tracking }

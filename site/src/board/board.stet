@@ -1,6 +1,7 @@
 // The picture of the game.
 import ../aim
 import ../keys
+import ../rules/puck { Puck }
 import ../session
 import ./coach { Coach }
 import ./guide { Guide, Stripes }
@@ -45,11 +46,16 @@ pub view Board() {
     if aim.pull is some(pull) { <Sling pull={pull}/> }
     if aim.puck is some(picked) { <Halo puck={picked}/> }
     for puck in session.scene.pucks {
-      <Piece puck={puck} strength={session.scene.floor.tiles[puck.cell()]}/>
+      <Piece puck={puck} strength={session.scene.floor.tiles[puck.cell()]} spots={spots_on(puck)}/>
     }
     if aim.is_untouched and aim.puck is some(picked) and picked.team == :red {
       <Coach puck={picked}/>
     }
   </svg>
   <Count/>
+}
+
+// Only the pucks that are in the picker have spots.
+fn spots_on(puck: Puck) -> Int {
+  if aim.own_pucks.find_where(own => own.id == puck.id) is some(index) { index + 1 } else { 0 }
 }

@@ -8,6 +8,8 @@ text { fill: #fff; font-size: 18px; font-weight: 700; text-anchor: middle }
 .band { fill: none; stroke: #fff; stroke-width: 2; opacity: 0.75 }
 [data-team="gold"] .band { stroke: var(--team-dark); stroke-width: 4.5; stroke-dasharray: 1.5 }
 
+.spot { fill: #fff; stroke: #1a1426; stroke-width: 1.6 }
+
 .sinking { transition: translate 0.3s ease-out; animation: sink 0.7s ease-in forwards }
 
 @keyframes sink { to { scale: 0.1; rotate: 200deg; opacity: 0 } }

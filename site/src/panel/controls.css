@@ -14,9 +14,10 @@
 
 .controls:disabled { opacity: 0.5 }
 .segmented { display: flex; grid-column: span 2; min-height: 2rem }
-.segmented button { flex: 1 }
-i { width: 0.9rem; aspect-ratio: 1; border: 2px solid var(--team); border-radius: 50% }
-[aria-pressed="true"] i { background: var(--team) }
+.segmented button { flex: 1; padding: 0 }
+svg { flex: none; width: 1.6rem; height: 1.6rem }
+.disc { fill: none; stroke: var(--team); stroke-width: 3 }
+[aria-pressed="true"] .disc { fill: var(--team) }
 .figure { text-align: end; font-variant-numeric: tabular-nums }
 label { margin: 0; font-weight: inherit }
 input { width: 100%; --primary: var(--team); accent-color: var(--team) }

@@ -1,5 +1,6 @@
 // Sliders for lining up a shot exactly.
 import ../aim
+import ../board/pucks { Spots }
 import ../rules/slide { full_power, least_power }
 import ../session
 
@@ -17,7 +18,10 @@ pub view Controls() {
           aria-pressed={aim.shown?.puck == puck.id}
           on.click={aim.pick(puck)}
         >
-          <i></i>
+          <svg viewBox="-25 -25 50 50" aria-hidden="true">
+            <circle class="disc" r="23"/>
+            <Spots count={i + 1}/>
+          </svg>
         </button>
       }
     </div>

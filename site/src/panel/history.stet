@@ -31,7 +31,9 @@ view Primer() {
     <li>"Each tile loses 1 when a puck crosses it."</li>
     <li>"A 0 crumbles. So does a 1 on a hole's rim."</li>
     <li>"Tiles cut off from the wall drop together."</li>
-    if session.game.countdown is not none { <li>"Five shots with no puck lost bring a tremor."</li> }
+    if session.game.countdown is not none {
+      <li>"Five shots with no puck lost bring a tremor."</li>
+    }
     <li>"The last player with a puck wins."</li>
   </ul>
 }
