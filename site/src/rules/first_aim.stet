@@ -16,12 +16,18 @@ pub fn toward_rival(puck: Puck, game: Game) -> Shot {
 // If the guide would show the puck falling, this is the weakest shot in the nearest direction for
 // which it wouldn't. Otherwise, or if there's no such direction, it's the usual shot.
 pub fn made_safe(usual: Shot, game: Game) -> Shot {
+  claim result.puck == usual.puck
+  claim if not is_shown_falling(usual, game) or is_shown_falling(result, game) { result == usual }
+  claim every heading: Heading {
+    if not is_shown_falling(Shot { ..usual, heading, power: 5 }, game) {
+      not is_shown_falling(result, game)
+    }
+  }
+
   if not is_shown_falling(usual, game) { return usual }
-  List
-      .filled_by(360, heading => Shot { ..usual, heading, power: least_power })
-      .sorted_by(shot => degrees_between(shot.heading, usual.heading))
-      .first_where(shot => not is_shown_falling(shot, game))
-    else usual
+  var weakest = List.filled_by(360, heading => Shot { ..usual, heading, power: least_power })
+  weakest.sort_by(shot => degrees_between(shot.heading, usual.heading))
+  weakest.first_where(shot => not is_shown_falling(shot, game)) else usual
 }
 
 fn is_shown_falling(shot: Shot, game: Game) -> Bool { Forecast(game, shot).ending == :falls }

@@ -1,6 +1,6 @@
 // The game between shots: whose turn it is, what a shot and its tremor do, and who has won.
 import ./floor { Fall, Floor }
-import ./grid { Cell, cell_count, share_edge }
+import ./grid { Cell, cell_count, share_edge, touches_wall }
 import ./puck { Puck, Team }
 import ./slide { Shot, Slide, are_apart }
 
@@ -151,15 +151,84 @@ pub fn Game.before_tremor(self, shot: Shot) -> Game? {
 
 // The game after a shot and any tremor that it brings, or none if that shot isn't allowed.
 pub fn Game.after(self, shot: Shot) -> Game? {
+  claim (result is not none)
+    == ((any puck in @pucks { puck.id == shot.puck and puck.team == @turn })
+      and any puck in @pucks { puck.team != @turn })
+  claim if result is some(next) { next.turn != @turn }
+
+  // Without tremors, a turn is only its shot.
+  claim if @countdown is none { identical(result, @before_tremor(shot)) }
+
+  // A lost puck or a tremor puts the count back, and any other shot takes one from it.
+  claim if result is some(next)
+      and @before_tremor(shot) is some(settled)
+      and @countdown is some(count) {
+    next.countdown == if settled.pucks.size < @pucks.size or count == 1 { 5 } else { count - 1 }
+  }
+
+  // A tremor breaks the tiles that were marked before the shot, and the old rules do the rest.
+  claim if result is some(next) and @before_tremor(shot) is some(settled) {
+    if @countdown == 1 and settled.pucks.size == @pucks.size {
+      next.floor == settled.floor.shaken(@marked()).collapsed()
+        and identical(next.pucks, settled.pucks.filter(puck => next.floor.has_tile(puck.cell())))
+        and every cell in @marked() { not next.floor.has_tile(cell) }
+    } else {
+      next.floor == settled.floor and identical(next.pucks, settled.pucks)
+    }
+  }
+
+  // It changes no number, and spares any unmarked tile that the shot left in the wall at 2 or more.
+  claim if result is some(next) and @before_tremor(shot) is some(settled) {
+    every cell: Cell {
+      if next.floor.has_tile(cell)
+          or (touches_wall(cell) and not @marked().has(cell) and settled.floor.tiles[cell] != 1) {
+        next.floor.tiles[cell] == settled.floor.tiles[cell]
+      }
+    }
+  }
+
+  // With or without one, the hole only grows, nobody gains a puck, and none ends on top of another.
+  claim if result is some(next) {
+    every cell: Cell {
+      if next.floor.tiles[cell] is some(now) {
+        @floor.tiles[cell] is some(before) and now <= before
+      }
+    }
+  }
+
+  claim if result is some(next) {
+    next.pucks.size <= @pucks.size and every puck in next.pucks {
+      any before in @pucks { before.id == puck.id and before.team == puck.team }
+    }
+  }
+
+  claim if result is some(next) and are_apart(@pucks, @floor) { are_apart(next.pucks, next.floor) }
+
   settled = try @before_tremor(shot)
   countdown = @countdown else return settled
   if settled.pucks.size < @pucks.size { return Game { ..settled, countdown: full_countdown } }
   if countdown > 1 { return Game { ..settled, countdown: countdown - 1 } }
-  Game(settled.floor.shaken(@marked()), settled.pucks, settled.turn, countdown: full_countdown)
+  next =
+    Game(settled.floor.shaken(@marked()), settled.pucks, settled.turn, countdown: full_countdown)
+  proof survivors_stay_apart(settled.pucks, settled.floor, next.floor)
+  next
 }
 
 // The tiles that a shot's tremor takes, and why, or none if it brings no tremor.
 pub fn Game.tremor(self, shot: Shot) -> List<Fall>? {
+  claim (result is not none)
+    == (@countdown == 1
+      and @before_tremor(shot) is some(settled)
+      and settled.pucks.size == @pucks.size)
+  claim if result is some(falls)
+      and @before_tremor(shot) is some(settled)
+      and @after(shot) is some(next) {
+    falls.size == settled.floor.tile_count() - next.floor.tile_count() and every cell: Cell {
+      falls.any(fall => fall.cell == cell)
+        == (settled.floor.has_tile(cell) and not next.floor.has_tile(cell))
+    }
+  }
+
   if @countdown != 1 { return none }
   settled = try @before_tremor(shot)
   if settled.pucks.size < @pucks.size { return none }
