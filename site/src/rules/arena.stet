@@ -11,15 +11,16 @@ pub table Arena | label: Str   | blurb: Str {
   flagstones    | "Flagstones" | "A thick floor, for a patient game."
 }
 
+// These are read as the program is built, so that a proof can see where each one's hole is.
+const floors: List<Floor> = Arena.all.map(arena => Floor.drawn(arena.picture()))
+
 // Each floor looks the same from both ends, so Gold's pucks are Red's turned halfway round.
 pub fn Arena.opening(self, first: Team, has_tremors: Bool = false) -> Game {
+  claim result.countdown == if has_tremors { 5 } else { none }
+  claim result.pucks.size <= 8 and not result.floor.has_tile(cell_at(5, 5))
+
   pucks = set_out(@red_cells(), @red_cells().map(cell => cell_count - 1 - cell))
-  Game(
-    Floor.drawn(@picture()),
-    pucks,
-    first,
-    countdown: if has_tremors { full_countdown } else { none },
-  )
+  Game(floors[Int(self)], pucks, first, countdown: if has_tremors { full_countdown } else { none })
 }
 
 fn Arena.red_cells(self) -> List<Cell> {

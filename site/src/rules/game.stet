@@ -1,9 +1,10 @@
 // The game between shots: whose turn it is, what a shot and its tremor do, and who has won.
 import ./floor { Fall, Floor }
-import ./grid { Cell, cell_count, share_edge, touches_wall }
+import ./grid { Cell, cell_count, column_of, row_of, share_edge, side, touches_wall }
 import ./puck { Puck, Team }
 import ./slide { Shot, Slide, are_apart }
 
+part proofs/ending
 part proofs/game
 
 pub type Outcome = won(Team) | draw

@@ -2,7 +2,7 @@
 import json { Json }
 import ./arena { Arena }
 import ./computer { Level }
-import ./game { Game }
+import ./game { Game, the_end_comes_closer }
 import ./puck { Team }
 import ./saved_shot { SavedShot }
 import ./slide { Shot }
@@ -63,6 +63,14 @@ pub type Round {
   // The game is always the one that the shots so far lead to.
   claim identical(played(@setup, @reports.map(report => report.shot)), some(@game))
   claim @setup is :duel(_) or @reports.size <= 1
+
+  // There's a count just in a duel that has tremors, and such a duel is over within 80 shots.
+  claim (@game.countdown is not none) == (@setup is :duel(duel) and duel.has_tremors == true)
+  claim if @game.countdown is not none {
+    @reports.size <= 80
+      and (@game.outcome() is not none
+        or (@reports.size < 80 and @game.ends_within(80 - @reports.size)))
+  }
 
 // The game after all of these shots, or none if one of them isn't allowed.
 pub spec fn played(setup: Setup, shots: [Shot]) -> Game? {
@@ -194,6 +202,10 @@ pub fn Round.after(self, shot: Shot) -> Round? {
     tremor: @game.tremor(shot)?.size,
     red_lost: @game.count(:red) - next.count(:red),
     gold_lost: @game.count(:gold) - next.count(:gold),
+  }
+
+  if @game.countdown is not none {
+    proof the_end_comes_closer(@game, shot, next, 80 - @reports.size)
   }
 
   reports = copy @reports + [report]
