@@ -133,17 +133,11 @@ pub fn Game.before_tremor(self, shot: Shot) -> Game? {
   slide = @slide(shot).finished()
   next = Game(@floor.worn(slide.crossings), slide.pucks, @turn.rival(), countdown: @countdown)
 
-  // These steps keep the search short.
+  // This step keeps the search short.
   spec worn = @floor.worn(slide.crossings)
   prove every cell: Cell {
     next.floor.tiles[cell] is none
       or (next.floor.tiles[cell] == worn.tiles[cell] and next.floor.tiles[cell] != 0)
-  }
-
-  prove every cell: Cell {
-    if next.floor.tiles[cell] is some(now) {
-      @floor.tiles[cell] == now + slide.crossings.count(it => it == cell)
-    }
   }
 
   proof survivors_stay_apart(slide.pucks, @floor, next.floor)

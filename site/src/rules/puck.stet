@@ -33,7 +33,6 @@ fn band_of(coordinate: F64) -> Int {
 
   whole = coordinate.floor()
   band = whole.to_int_clamped(0, side - 1)
-  prove if 0.0 <= coordinate < F64(side) { whole <= coordinate }
   prove if 0.0 <= coordinate < F64(side) { F64(band) == whole } by { cases band }
   band
 }

@@ -84,7 +84,11 @@ fn opened(setup: Setup) -> Game? { setup.opening() }
 pub fn Round.new(setup: Setup) -> Round {
   claim result.setup == setup and result.reports.is_empty()
 
-  Round { setup, game: setup.opening(), reports: [] }
+  game = setup.opening()
+
+  // The 80 shots are counted from a hole in the middle.
+  prove game.countdown is none or game.has_hole_out_to(0)
+  Round { setup, game, reports: [] }
 }
 
 pub fn Round.saved_shots(self) -> List<SavedShot> { @reports.map(report => SavedShot(report.shot)) }
