@@ -1,7 +1,7 @@
 import test_tabs { becomes_true, css, role, wait }
 import ./helpers {
-  latest_report, line_up, open_before_tremor, open_game, place_of, play_out, row, start_game,
-  strike,
+  count_shown, latest_report, line_up, open_before_tremor, open_game, place_of, play_out, row,
+  start_game, strike,
 }
 
 with test_tabs
@@ -72,6 +72,8 @@ test "a tremor can drop an island with the pucks on it, and win the game" {
     == ["5. Red", "Nothing crumbled.", "A tremor took 43 tiles.", "Gold lost 4 pucks."]
   expect tab.is_visible("Red wins") and tab.is_visible(role(:img, "Red has 4 pucks"))
   expect tab.is_visible("After 5 shots, the hole has grown from 1 tile to 46.")
+  tab.click("Play again")
+  expect count_shown(tab) == "Tremor in 5 shots"
 }
 
 test "a shot's island has gone before its tremor drops another" {
