@@ -10,7 +10,8 @@ trick shots.
 
 Pull a puck back and let go, with a mouse or a finger. You can also use the sliders, or the arrow
 keys, N and Space. A guide shows the shot as far as the first puck that it hits, and stripes the
-tiles that are sure to fall. The browser keeps your latest game.
+tiles that are sure to fall. The count to the next tremor is on the top wall, and a marked tile has a
+white wedge in each corner. The browser keeps your latest game.
 
 It's written in Stet, whose pages are experimental, and has only been tried in Chromium.
 
@@ -88,7 +89,14 @@ These hold for every floor and every shot, for calls that return.
 - The tiles that crumble are exactly the 0s, and the 1s that are joined to a 0 or a hole through
   other 1s. The tiles that then drop are exactly those with no edge-connected path to the wall.
 - Between shots, every tile has such a path, no 0 stands, no 1 stands on a rim, and every puck is on
-  a tile. A tile that touches the wall stays if it's still 2 or more when the pucks have stopped.
+  a tile. A tile that touches the wall stays if it's still 2 or more when the pucks have stopped,
+  unless it's marked and a tremor comes.
+- There's a count exactly in a duel with tremors. It starts at 5, and follows the rule above. The
+  marked tiles are exactly those on a rim while it's 1.
+- A tremor comes exactly when the count was 1 and the shot cost no puck. It takes every marked tile
+  that's left, and then just what the cracks and the islands take. It changes no number.
+- A duel with tremors is over within 80 shots, on each of the four floors.
+- Without tremors, a turn is its shot and nothing more.
 - A puck is lost exactly when there's no tile left under its center where it stopped.
 - No tile comes back or gets stronger, no puck appears or changes sides, and standing pucks that
   start apart never end up overlapping.
@@ -96,7 +104,11 @@ These hold for every floor and every shot, for calls that return.
   isn't a trick's second. Its next game is the one that these rules give, with the turn passed.
 - A player has won exactly when there are pucks and all are theirs. It's a draw exactly when there
   are none. A trick is solved exactly when Red has won it.
-- A shot's report has how many tiles fell in all, and how many pucks each side lost.
+- A turn's report has whether there was a tremor, how many tiles fell to the shot and how many to the
+  tremor, and how many pucks each side lost.
+- A duel's first aim is the usual one if the forecast doesn't show it falling. It's one that isn't
+  shown falling if any direction has one at the weakest power. The forecast itself is only tested,
+  and so is that the page uses this aim.
 - Replaying a round's saved shots gives back its game, in the same version of the program.
 - The computer is to play only on Gold's turn in a duel against it, and a shot that it chooses is
   allowed.
@@ -122,19 +134,26 @@ Where the proofs stop:
   from before every corner counted and one from after. If a change to the sliding or a floor fails
   that test, it would change players' games too. So keep the old behavior for the old shots, as
   `Tracking` in rules/slide.stet does, and leave those files alone. Don't roll back to a release
-  from before `Tracking`, which would replay every shot the old way.
+  from before `Tracking`, which would replay every shot the old way, or from before tremors, which
+  would replay a game without them.
 - The opening positions, that every trick can be solved, and that the guide's forecast comes true,
-  with its arrow pointing the way that a knock pushes.
+  tremor and all, with its arrow pointing the way that a knock pushes.
 - That the computer shows and takes one shot through reloads in three tabs, and varies between games.
   A release that changes how it thinks would change an aim that was showing at the time.
-- How well the computer plays, and how a report splits the tiles into crumbled and cut off.
+- How well the computer plays, that it reckons with tremors, and how a report splits a shot's tiles
+  into crumbled and cut off.
 - All that the page draws and does, including clicks that slip, interrupted pulls, held keys, a new
   game in mid-shot, reloads, damaged saves, several tabs at once, forty shapes of window, and what
-  the hint, the guide and the ending cover. On each floor, the last frame of each of a few shots is
-  compared with the rules' answer. The sounds are only tested to play without an error. Storage has
-  no lock, so of two tabs' shots in the same few milliseconds, only one is kept.
+  the hint, the guide, the count, the marks and the ending cover. On each floor, the last frame of
+  each of a few shots is compared with the rules' answer. The sounds are only tested to play without
+  an error. Storage has no lock, so of two tabs' shots in the same few milliseconds, only one is kept.
 
-The collapse is also compared with a slow, plain version on random floors.
+The collapse is also compared with a slow, plain version on random floors, and so are whole turns of
+drawn games, with tremors and without.
+
+The tests can't see a CSS animation or hear a sound. That a tremor shakes the floor, keeps still for
+reduced motion and is silent when muted was checked by hand. The warning at 1 is tested to be in a
+live region, and hasn't been tried with a screen reader.
 
 ## The code
 
