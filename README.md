@@ -37,6 +37,19 @@ A duel has tremors, unless they're turned off in "New game". A trick shot never 
   It belongs to that shot's turn, and can win, lose or draw the game.
 - **So a duel with tremors is over within 80 shots,** however it's played.
 
+In a duel, a player can pass, by the "Pass" button or the P key.
+
+- **A pass strikes no puck and wears no tile.** The turn goes to the rival, and any aim or pull is
+  dropped. A pass never moves a puck or changes a tile's number.
+- **Only the player whose turn it is can pass,** in a duel that isn't over, and as often as they like.
+  The computer never passes, and a trick shot has no pass.
+- **A pass is that turn's shot.** It has its number in the list, where it reads "Passed.", and it's in
+  the total at the end. It's saved as any shot is.
+- **So a pass takes one from the count, and at 1 it brings the tremor.** That's the one pass that
+  doesn't leave the floor as it was, and it can cost pucks or end the game. Otherwise two players
+  could pass forever, and a duel with tremors has to be over within 80 shots.
+- **A double click, a double tap or a held key passes once.**
+
 The owner has settled these.
 
 - **There's no other draw.** Without tremors, a game that makes no progress goes on, as when gentle
