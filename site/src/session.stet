@@ -35,7 +35,7 @@ pub action shoot(shot: Shot) {
   // Saving first means that a reload can't take back a shot that's going badly.
   if not saves.keep(next) { return }
   @last_shot = shot
-  await playback.play(@game.slide(shot), @game.tremor(shot))
+  await playback.play(@game.slide(shot), @game.tremor(:shot(shot)))
   playback.clear()
   @round = next
   if next.has_human_winner() { sound.play(:fanfare) }

@@ -140,7 +140,7 @@ test "the page shows the game that the rules give, as each shot ends and after a
     }
 
     shot = Shot { puck: own[pick].id, heading, power }
-    position = position.after(shot) else panic("the shot was refused")
+    position = position.after(:shot(shot)) else panic("the shot was refused")
     strike(tab, pick + 1, shot.heading, shot.power)
 
     // The animation works out its own slide and collapse, and has to end where the rules do.

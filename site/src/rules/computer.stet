@@ -79,7 +79,7 @@ fn any_puck(game: Game, team: Team, edit rng: Rng) -> Puck {
 // Pucks count for most, and then how safely they stand. A little credit for breaking tiles keeps
 // the game moving.
 fn score(game: Game, shot: Shot) -> F64 {
-  next = game.after(shot) else panic("the computer thought of a shot that isn't allowed")
+  next = game.after(:shot(shot)) else panic("the computer thought of a shot that isn't allowed")
   match next.outcome() {
     :won(team) => return if team == game.turn { 1000.0 } else { -1000.0 }
     :draw => return 0.0

@@ -9,7 +9,7 @@ fn chosen(game: Game, level: Level, seed: Int) -> Shot {
 }
 
 fn after_choice(game: Game, level: Level, seed: Int) -> Game {
-  game.after(chosen(game, level, seed)) else panic("the computer's shot was refused")
+  game.after(:shot(chosen(game, level, seed))) else panic("the computer's shot was refused")
 }
 
 test "the computer knocks in a puck that's on the rim" {

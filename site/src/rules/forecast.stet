@@ -25,7 +25,7 @@ pub fn Forecast.new(game: Game, shot: Shot) -> Forecast {
   puck = slide.pucks[shooter]
   hit = first_hit(game, slide)
   var falls = slide.worn_floor().falls()
-  if hit is none and game.tremor(shot) is some(more) { falls += more }
+  if hit is none and game.tremor(:shot(shot)) is some(more) { falls += more }
   doomed = falls.map(fall => fall.cell)
   ending: Ending = if hit is some(knock) {
     knock

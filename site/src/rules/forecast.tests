@@ -60,7 +60,7 @@ test "what a forecast promises comes true" (arena: Arena, strokes: List<(u8, Hea
     own = game.pucks.filter(puck => puck.team == game.turn)
     shot = Shot { puck: own[Int(pick) % own.size].id, heading, power }
     forecast = Forecast(game, shot)
-    next = game.after(shot) else panic("the shot was refused")
+    next = game.after(:shot(shot)) else panic("the shot was refused")
 
     expect forecast.doomed.all(cell => game.floor.has_tile(cell) and not next.floor.has_tile(cell))
     crossings = game.slide(shot).finished().crossings

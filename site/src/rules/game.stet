@@ -1,4 +1,4 @@
-// The game between shots: whose turn it is, what a shot and its tremor do, and who has won.
+// The game between shots: whose turn it is, what a move and its tremor do, and who has won.
 import ./floor { Fall, Floor }
 import ./grid { Cell, cell_count, column_of, row_of, share_edge, side, touches_wall }
 import ./puck { Puck, Team }
@@ -6,6 +6,9 @@ import ./slide { Shot, Slide, are_apart }
 
 part proofs/ending
 part proofs/game
+
+// What a player does with a turn. Either kind counts as that turn's shot.
+pub type Move = shot(Shot) | pass
 
 pub type Outcome = won(Team) | draw
 
@@ -81,18 +84,25 @@ pub fn Game.marked(self) -> List<Cell> {
   marked
 }
 
-// The game once a shot has played out, with its count untouched, or none if it isn't allowed.
-pub fn Game.before_tremor(self, shot: Shot) -> Game? {
+// The game once a move has played out, with its count untouched, or none if it isn't allowed.
+pub fn Game.before_tremor(self, move: Move) -> Game? {
   claim if result is some(next) { next.countdown == @countdown }
   claim (result is not none)
-    == ((any puck in @pucks { puck.id == shot.puck and puck.team == @turn })
-      and any puck in @pucks { puck.team != @turn })
-  claim if result is some(next) {
+    == ((any puck in @pucks {
+      puck.team == @turn and if move is :shot(shot) { puck.id == shot.puck }
+    }) and any puck in @pucks { puck.team != @turn })
+
+  claim if result is some(next) and move is :shot(shot) {
     next.turn != @turn and next.floor == @floor.worn(@slide(shot).finished().crossings).collapsed()
   }
 
+  // A pass changes nothing but whose turn it is.
+  claim if result is some(next) and move is :pass {
+    next.turn != @turn and next.floor == @floor and identical(next.pucks, @pucks)
+  }
+
   // A puck is lost just when there's no tile left where it stopped.
-  claim if result is some(next) {
+  claim if result is some(next) and move is :shot(shot) {
     identical(
       next.pucks,
       @slide(shot).finished().pucks.filter(puck => next.floor.has_tile(puck.cell())),
@@ -100,7 +110,7 @@ pub fn Game.before_tremor(self, shot: Shot) -> Game? {
   }
 
   // Each tile that's left has lost one for each time that a puck slid off it, and no more.
-  claim if result is some(next) {
+  claim if result is some(next) and move is :shot(shot) {
     every cell: Cell {
       if next.floor.tiles[cell] is some(now) {
         @floor.tiles[cell]
@@ -129,6 +139,8 @@ pub fn Game.before_tremor(self, shot: Shot) -> Game? {
 
   claim if result is some(next) { next.pucks.size <= @pucks.size }
 
+  if @outcome() is not none { return none }
+  :shot(shot) = move else return Game { ..copy self, turn: @turn.rival() }
   if not @allows(shot) { return none }
   slide = @slide(shot).finished()
   next = Game(@floor.worn(slide.crossings), slide.pucks, @turn.rival(), countdown: @countdown)
@@ -144,25 +156,27 @@ pub fn Game.before_tremor(self, shot: Shot) -> Game? {
   next
 }
 
-// The game after a shot and any tremor that it brings, or none if that shot isn't allowed.
-pub fn Game.after(self, shot: Shot) -> Game? {
+// The game after a move and any tremor that it brings, or none if that move isn't allowed.
+pub fn Game.after(self, move: Move) -> Game? {
   claim (result is not none)
-    == ((any puck in @pucks { puck.id == shot.puck and puck.team == @turn })
-      and any puck in @pucks { puck.team != @turn })
+    == ((any puck in @pucks {
+      puck.team == @turn and if move is :shot(shot) { puck.id == shot.puck }
+    }) and any puck in @pucks { puck.team != @turn })
+
   claim if result is some(next) { next.turn != @turn }
 
   // Without tremors, a turn is only its shot.
-  claim if @countdown is none { identical(result, @before_tremor(shot)) }
+  claim if @countdown is none { identical(result, @before_tremor(move)) }
 
-  // A lost puck or a tremor puts the count back, and any other shot takes one from it.
+  // A lost puck or a tremor puts the count back, and any other shot or pass takes one from it.
   claim if result is some(next)
-      and @before_tremor(shot) is some(settled)
+      and @before_tremor(move) is some(settled)
       and @countdown is some(count) {
     next.countdown == if settled.pucks.size < @pucks.size or count == 1 { 5 } else { count - 1 }
   }
 
   // A tremor breaks the tiles that were marked before the shot, and the old rules do the rest.
-  claim if result is some(next) and @before_tremor(shot) is some(settled) {
+  claim if result is some(next) and @before_tremor(move) is some(settled) {
     if @countdown == 1 and settled.pucks.size == @pucks.size {
       next.floor == settled.floor.shaken(@marked()).collapsed()
         and identical(next.pucks, settled.pucks.filter(puck => next.floor.has_tile(puck.cell())))
@@ -173,7 +187,7 @@ pub fn Game.after(self, shot: Shot) -> Game? {
   }
 
   // It changes no number, and spares any unmarked tile that the shot left in the wall at 2 or more.
-  claim if result is some(next) and @before_tremor(shot) is some(settled) {
+  claim if result is some(next) and @before_tremor(move) is some(settled) {
     every cell: Cell {
       if next.floor.has_tile(cell)
           or (touches_wall(cell) and not @marked().has(cell) and settled.floor.tiles[cell] != 1) {
@@ -199,7 +213,15 @@ pub fn Game.after(self, shot: Shot) -> Game? {
 
   claim if result is some(next) and are_apart(@pucks, @floor) { are_apart(next.pucks, next.floor) }
 
-  settled = try @before_tremor(shot)
+  // Even with a tremor, a pass moves no puck and changes no number.
+  claim if result is some(next) and move is :pass {
+    identical(next.pucks, @pucks.filter(puck => next.floor.has_tile(puck.cell())))
+      and every cell: Cell {
+        if next.floor.has_tile(cell) { next.floor.tiles[cell] == @floor.tiles[cell] }
+      }
+  }
+
+  settled = try @before_tremor(move)
   countdown = @countdown else return settled
   if settled.pucks.size < @pucks.size { return Game { ..settled, countdown: full_countdown } }
   if countdown > 1 { return Game { ..settled, countdown: countdown - 1 } }
@@ -209,15 +231,15 @@ pub fn Game.after(self, shot: Shot) -> Game? {
   next
 }
 
-// The tiles that a shot's tremor takes, and why, or none if it brings no tremor.
-pub fn Game.tremor(self, shot: Shot) -> List<Fall>? {
+// The tiles that a move's tremor takes, and why, or none if it brings no tremor.
+pub fn Game.tremor(self, move: Move) -> List<Fall>? {
   claim (result is not none)
     == (@countdown == 1
-      and @before_tremor(shot) is some(settled)
+      and @before_tremor(move) is some(settled)
       and settled.pucks.size == @pucks.size)
   claim if result is some(falls)
-      and @before_tremor(shot) is some(settled)
-      and @after(shot) is some(next) {
+      and @before_tremor(move) is some(settled)
+      and @after(move) is some(next) {
     falls.size == settled.floor.tile_count() - next.floor.tile_count() and every cell: Cell {
       falls.any(fall => fall.cell == cell)
         == (settled.floor.has_tile(cell) and not next.floor.has_tile(cell))
@@ -225,7 +247,7 @@ pub fn Game.tremor(self, shot: Shot) -> List<Fall>? {
   }
 
   if @countdown != 1 { return none }
-  settled = try @before_tremor(shot)
+  settled = try @before_tremor(move)
   if settled.pucks.size < @pucks.size { return none }
   settled.floor.shaken(@marked()).falls()
 }

@@ -75,7 +75,7 @@ pub type Round {
 // The game after all of these shots, or none if one of them isn't allowed.
 pub spec fn played(setup: Setup, shots: [Shot]) -> Game? {
   last = shots.last() else return opened(setup)
-  (try played(setup, shots[..shots.size - 1])).after(last)
+  (try played(setup, shots[..shots.size - 1])).after(:shot(last))
 }
 
 // To a proof, this is none if the opening's picture can't be read, so it needn't read them all.
@@ -174,7 +174,7 @@ pub fn Round.after(self, shot: Shot) -> Round? {
       and (any puck in @game.pucks { puck.id == shot.puck and puck.team == @game.turn })
       and any puck in @game.pucks { puck.team != @game.turn })
   claim if result is some(round) {
-    identical(some(round.game), @game.after(shot)) and round.setup == @setup
+    identical(some(round.game), @game.after(:shot(shot))) and round.setup == @setup
   }
 
   claim if result is some(round) {
@@ -187,7 +187,7 @@ pub fn Round.after(self, shot: Shot) -> Round? {
       and round.reports.last() is some(report)
       and report.shot == shot
       and report.team == @game.turn
-      and report.tremor == @game.tremor(shot)?.size
+      and report.tremor == @game.tremor(:shot(shot))?.size
       and report.crumbled + report.cut_off + (report.tremor else 0)
         == @game.floor.tile_count() - round.game.floor.tile_count()
       and every team: Team {
@@ -196,20 +196,20 @@ pub fn Round.after(self, shot: Shot) -> Round? {
   }
 
   if @is_over() { return none }
-  next = try @game.after(shot)
+  next = try @game.after(:shot(shot))
   falls = @game.slide(shot).finished().worn_floor().falls()
   report = Report {
     shot,
     team: @game.turn,
     crumbled: falls.count(fall => fall.cause != :cut_off),
     cut_off: falls.count(fall => fall.cause == :cut_off),
-    tremor: @game.tremor(shot)?.size,
+    tremor: @game.tremor(:shot(shot))?.size,
     red_lost: @game.count(:red) - next.count(:red),
     gold_lost: @game.count(:gold) - next.count(:gold),
   }
 
   if @game.countdown is not none {
-    proof the_end_comes_closer(@game, shot, next, 80 - @reports.size)
+    proof the_end_comes_closer(@game, :shot(shot), next, 80 - @reports.size)
   }
 
   reports = copy @reports + [report]

@@ -55,7 +55,7 @@ test "crumbled tiles don't put the count back, and a tremor can cut off a whole 
 
   last = struck(round, 3, 0, 10)
   report = last.reports[4]
-  falls = round.game.tremor(report.shot) else panic("there was no tremor")
+  falls = round.game.tremor(:shot(report.shot)) else panic("there was no tremor")
   expect falls.count(fall => fall.cause == :cut_off) == 14
   expect report
     is Report { crumbled: 0, cut_off: 0, tremor: some(43), red_lost: 0, gold_lost: 4, .. }

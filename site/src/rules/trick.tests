@@ -13,7 +13,7 @@ test "every trick can be solved, with room for an unsteady hand" {
   trick = each(Trick.all)
   (heading, power) = answer(trick)
   shot = Shot { puck: 0, heading: heading + each(-2, 0, 2), power: power + each(-4, 0, 4) }
-  expect trick.opening().after(shot)?.outcome() == :won(:red)
+  expect trick.opening().after(:shot(shot))?.outcome() == :won(:red)
 }
 
 test "a trick opens with all of its pucks standing, each on a tile of its own" {

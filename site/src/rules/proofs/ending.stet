@@ -18,8 +18,8 @@ pub spec fn Game.ends_within(self, shots: Int) -> Bool {
   }
 }
 
-pub proof fn the_end_comes_closer(game: Game, shot: Shot, next: Game, shots: Int) {
-  require game.ends_within(shots) and identical(game.after(shot), some(next))
+pub proof fn the_end_comes_closer(game: Game, move: Move, next: Game, shots: Int) {
+  require game.ends_within(shots) and identical(game.after(move), some(next))
   claim shots >= 1
   claim next.outcome() is not none or (shots >= 2 and next.ends_within(shots - 1))
 
