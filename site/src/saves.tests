@@ -419,6 +419,19 @@ test "a damaged save, or one with a shot out of turn, opens a fresh floor" {
   expect tab.count(css(".tile")) == 120 and tab.count(css("ol li")) == 0 and tab.is_enabled("Shoot")
 }
 
+test "a saved pass is replayed, unless it's the computer's or in a trick" {
+  (setup, passes) = each(
+    (`{"duel":{"computer":null}}`, 2),
+    (`{"duel":{"computer":"gentle"}}`, 1),
+    (`{"trick":"the_neck"}`, 0),
+  )
+
+  pass = `{"puck":-1,"heading":0,"power":5,"tracking":"ticks_only","is_pass":true}`
+  tab = open_saved("\{\"setup\":{setup},\"shots\":[{pass},{pass}],\"is_muted\":true}")
+  expect tab.texts(css("ol span")) == List.filled(passes, "Passed.")
+  expect tab.attribute("Sound", "aria-pressed") == "false"
+}
+
 test "the game goes on when nothing can be saved" {
   tab = open_game()
   tab.set_storage_full(true)

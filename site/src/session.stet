@@ -30,7 +30,7 @@ pub live is_players_turn = not shoot.running and not @is_computers_turn and not 
 pub action shoot(shot: Shot) {
   skip if running
 
-  next = @round.after(shot) else panic("the page offered a shot that isn't allowed")
+  next = @round.after(:shot(shot)) else panic("the page offered a shot that isn't allowed")
 
   // Saving first means that a reload can't take back a shot that's going badly.
   if not saves.keep(next) { return }

@@ -39,6 +39,7 @@ view Primer() {
 }
 
 fn damage(report: Report) -> Text {
+  if report.move is :pass { return "Passed." }
   crumbled = "{report.crumbled.with_noun("tile", "tiles")} crumbled"
   if report.cut_off > 0 { return "{crumbled}, cutting off {report.cut_off} more." }
   if report.crumbled > 0 { return "{crumbled}." }

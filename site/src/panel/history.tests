@@ -3,7 +3,7 @@ import ../rules/slide { Shot }
 test "a tremor is listed even if it took nothing" {
   shot = Shot { puck: 0, heading: 0, power: 5 }
   report = Report {
-    shot,
+    move: :shot(shot),
     team: :red,
     crumbled: 2,
     cut_off: 0,

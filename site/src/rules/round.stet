@@ -2,10 +2,10 @@
 import json { Json }
 import ./arena { Arena }
 import ./computer { Level }
-import ./game { Game, the_end_comes_closer }
+import ./floor { Fall }
+import ./game { Game, Move, the_end_comes_closer }
 import ./puck { Team }
 import ./saved_shot { SavedShot }
-import ./slide { Shot }
 import ./trick { Trick }
 
 part proofs/round
@@ -39,10 +39,15 @@ pub fn Setup.rematch(self) -> Setup {
   }
 }
 
-// What a shot brought down: the tiles that crumbled, those that dropped as islands, all that its
+// Only a person can pass, and only in a duel.
+pub fn Setup.lets_pass(self, team: Team) -> Bool {
+  self is :duel(duel) and (team == :red or duel.computer is none)
+}
+
+// What a move brought down: the tiles that crumbled, those that dropped as islands, all that its
 // tremor took if it had one, and the pucks that were lost to either.
 pub data Report {
-  shot: Shot,
+  move: Move,
   team: Team,
   crumbled: Int,
   cut_off: Int,
@@ -60,8 +65,8 @@ pub type Round {
   pub readonly game: Game,
   pub readonly reports: List<Report>,
 }
-  // The game is always the one that the shots so far lead to.
-  claim identical(played(@setup, @reports.map(report => report.shot)), some(@game))
+  // The game is always the one that the moves so far lead to.
+  claim identical(played(@setup, @reports.map(report => report.move)), some(@game))
   claim @setup is :duel(_) or @reports.size <= 1
 
   // There's a count just in a duel that has tremors, and such a duel is over within 80 shots.
@@ -72,10 +77,12 @@ pub type Round {
         or (@reports.size < 80 and @game.ends_within(80 - @reports.size)))
   }
 
-// The game after all of these shots, or none if one of them isn't allowed.
-pub spec fn played(setup: Setup, shots: [Shot]) -> Game? {
-  last = shots.last() else return opened(setup)
-  (try played(setup, shots[..shots.size - 1])).after(:shot(last))
+// The game after all of these moves, or none if one of them isn't allowed.
+pub spec fn played(setup: Setup, moves: [Move]) -> Game? {
+  last = moves.last() else return opened(setup)
+  game = try played(setup, moves[..moves.size - 1])
+  if last is :pass and not setup.lets_pass(game.turn) { return none }
+  game.after(last)
 }
 
 // To a proof, this is none if the opening's picture can't be read, so it needn't read them all.
@@ -91,7 +98,7 @@ pub fn Round.new(setup: Setup) -> Round {
   Round { setup, game, reports: [] }
 }
 
-pub fn Round.saved_shots(self) -> List<SavedShot> { @reports.map(report => SavedShot(report.shot)) }
+pub fn Round.saved_shots(self) -> List<SavedShot> { @reports.map(report => SavedShot(report.move)) }
 
 // The round after as many of these shots as are allowed.
 pub fn Round.replayed(setup: Setup, saved: [SavedShot]) -> Round {
@@ -104,13 +111,13 @@ pub fn Round.replayed(setup: Setup, saved: [SavedShot]) -> Round {
     }
   }
 
-  shots = saved.map(it => it.shot())
+  moves = saved.map(it => it.move())
   var round = Round(setup)
-  for done, shot in shots {
-    invariant round.setup == setup and round.reports.map(report => report.shot) == shots[..done]
+  for done, move in moves {
+    invariant round.setup == setup and round.reports.map(report => report.move) == moves[..done]
 
-    proof refusal_is_final(setup, shots, done + 1)
-    round = round.after(shot) else break
+    proof refusal_is_final(setup, moves, done + 1)
+    round = round.after(move) else break
   }
 
   round
@@ -163,18 +170,25 @@ pub fn Round.computer_to_play(self) -> Level? {
   }
 }
 
-// This is none if the shot isn't allowed.
-pub fn Round.after(self, shot: Shot) -> Round? {
+// This is none if the move isn't allowed.
+pub fn Round.after(self, move: Move) -> Round? {
   claim if @is_over() { result is none }
 
-  // A round takes every shot that the game allows, and its next game is the one that the rules
-  // give.
-  claim (result is not none)
-    == (not @has_used_its_one_shot()
-      and (any puck in @game.pucks { puck.id == shot.puck and puck.team == @game.turn })
-      and any puck in @game.pucks { puck.team != @game.turn })
+  // A round takes every shot that the game allows, and every pass by a person in a duel. Its next
+  // game is the one that the rules give.
+  claim if move is :shot(shot) {
+    (result is not none)
+      == (not @has_used_its_one_shot()
+        and (any puck in @game.pucks { puck.id == shot.puck and puck.team == @game.turn })
+        and any puck in @game.pucks { puck.team != @game.turn })
+  }
+
+  claim if move is :pass {
+    (result is not none) == (@setup is :duel(_) and not @is_over() and @computer_to_play() is none)
+  }
+
   claim if result is some(round) {
-    identical(some(round.game), @game.after(:shot(shot))) and round.setup == @setup
+    identical(some(round.game), @game.after(move)) and round.setup == @setup
   }
 
   claim if result is some(round) {
@@ -185,9 +199,9 @@ pub fn Round.after(self, shot: Shot) -> Round? {
   claim if result is some(round) {
     round.reports[..@reports.size] == @reports
       and round.reports.last() is some(report)
-      and report.shot == shot
+      and report.move == move
       and report.team == @game.turn
-      and report.tremor == @game.tremor(:shot(shot))?.size
+      and report.tremor == @game.tremor(move)?.size
       and report.crumbled + report.cut_off + (report.tremor else 0)
         == @game.floor.tile_count() - round.game.floor.tile_count()
       and every team: Team {
@@ -195,24 +209,28 @@ pub fn Round.after(self, shot: Shot) -> Round? {
       }
   }
 
-  if @is_over() { return none }
-  next = try @game.after(:shot(shot))
-  falls = @game.slide(shot).finished().worn_floor().falls()
+  if @is_over() or (move is :pass and not @setup.lets_pass(@game.turn)) { return none }
+  next = try @game.after(move)
+  falls: List<Fall> = match move {
+    :shot(shot) => @game.slide(shot).finished().worn_floor().falls()
+    :pass => []
+  }
+
   report = Report {
-    shot,
+    move,
     team: @game.turn,
     crumbled: falls.count(fall => fall.cause != :cut_off),
     cut_off: falls.count(fall => fall.cause == :cut_off),
-    tremor: @game.tremor(:shot(shot))?.size,
+    tremor: @game.tremor(move)?.size,
     red_lost: @game.count(:red) - next.count(:red),
     gold_lost: @game.count(:gold) - next.count(:gold),
   }
 
   if @game.countdown is not none {
-    proof the_end_comes_closer(@game, :shot(shot), next, 80 - @reports.size)
+    proof the_end_comes_closer(@game, move, next, 80 - @reports.size)
   }
 
   reports = copy @reports + [report]
-  prove reports.map(it => it.shot) == @reports.map(it => it.shot) + [shot]
+  prove reports.map(it => it.move) == @reports.map(it => it.move) + [move]
   Round { setup: @setup, game: next, reports }
 }

@@ -1,4 +1,5 @@
 import random
+import ./slide { Shot }
 
 fn duel_on(arena: Arena, has_tremors: Bool? = true) -> Round {
   Round(:duel(Duel { arena, computer: none, has_tremors }))
@@ -7,7 +8,8 @@ fn duel_on(arena: Arena, has_tremors: Bool? = true) -> Round {
 // Shoots the player's first, second, third or fourth puck.
 fn struck(round: Round, puck: Int, heading: Int, power: Int) -> Round {
   own = round.game.pucks.filter(it => it.team == round.game.turn)
-  round.after(Shot { puck: own[puck - 1].id, heading, power }) else panic("the shot was refused")
+  round.after(:shot(Shot { puck: own[puck - 1].id, heading, power }))
+    else panic("the shot was refused")
 }
 
 // Each side taps its first puck toward its own wall.
@@ -55,7 +57,7 @@ test "crumbled tiles don't put the count back, and a tremor can cut off a whole 
 
   last = struck(round, 3, 0, 10)
   report = last.reports[4]
-  falls = round.game.tremor(:shot(report.shot)) else panic("there was no tremor")
+  falls = round.game.tremor(report.move) else panic("there was no tremor")
   expect falls.count(fall => fall.cause == :cut_off) == 14
   expect report
     is Report { crumbled: 0, cut_off: 0, tremor: some(43), red_lost: 0, gold_lost: 4, .. }
@@ -78,4 +80,35 @@ test "a duel with tremors is over within 80 shots, even if both sides try not to
     ) else panic("nothing was tried")
     expect round.reports.size <= 80
   }
+}
+
+fn passed(take start: Round, passes: Int) -> Round {
+  var round = start
+  for _ in 0..passes {
+    round = round.after(:pass) else panic("the pass was refused")
+  }
+
+  round
+}
+
+test "tremors end a duel in which both sides only pass, and its save replays" {
+  var round = duel_on(each(Arena.all))
+  while not round.is_over() {
+    round = passed(round, 1)
+    expect round.reports.size <= 80
+  }
+
+  for i, report in round.reports { expect (report.tremor is not none) == (i % 5 == 4) }
+  expect Round.replayed(round.setup, round.saved_shots()) == round
+}
+
+test "without tremors, both sides can pass as often as they like, and nothing changes" {
+  start = duel_on(:well, has_tremors: each(some(false), none))
+  round = passed(start, 100)
+  expect round.game == start.game and round.reports.size == 100
+}
+
+test "the computer can't pass, and a trick has no pass" {
+  expect passed(Round(:duel(Duel { computer: each(Level.all) })), 1).after(:pass) is none
+  expect Round(:trick(:the_neck)).after(:pass) is none
 }
