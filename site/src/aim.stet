@@ -74,7 +74,14 @@ pub fn set_power(power: Int) {
 
 pub fn shoot() {
   sound.wake()
-  session.shoot(@shot else return)
+  session.play(:shot(@shot else return))
+  reset()
+}
+
+pub fn pass() {
+  if not session.is_players_turn or not session.round.setup.lets_pass(session.game.turn) { return }
+  sound.wake()
+  session.play(:pass)
   reset()
 }
 

@@ -1,5 +1,6 @@
 // Shows a shot as it plays out: the slide, then the cracks, then the islands, and last any tremor.
 import ./rules/floor { Cause, Fall }
+import ./rules/game { Game }
 import ./rules/grid { Cell }
 import ./rules/slide { Slide, ticks_a_second }
 import ./scene { Scene }
@@ -7,6 +8,9 @@ import ./sound
 
 const breath = 250ms
 const crack_step = 110ms
+
+// A pass takes longer than a double click, so that the second half can't pass for the rival.
+const pass_time = 700ms
 
 // These match the lengths of the animations in the board's style sheets.
 const crumble_time = 700ms
@@ -18,15 +22,19 @@ pub var scene: Scene? = none
 
 pub fn clear() { @scene = none }
 
-pub fn play(take slide: Slide, take tremor: List<Fall>?) {
+pub fn show_shot(take slide: Slide) {
   sound.play(:strike)
   falls = await show_slide(slide)
   await sleep(breath)
   await show_collapse(falls)
-  if tremor is some(taken) { await show_tremor(taken) }
 }
 
-fn show_tremor(falls: [Fall]) {
+pub fn show_pass(game: Game) {
+  @scene = Scene { ..Scene.at_rest(game), is_pass: true }
+  await sleep(pass_time)
+}
+
+pub fn show_tremor(falls: [Fall]) {
   change(scene => scene.shake())
   sound.play(:rumble)
   await sleep(shake_time)

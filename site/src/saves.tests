@@ -266,11 +266,13 @@ test "a tab that slept through another's shot catches up, and doesn't save over 
   tab = open_game()
   later = `{"setup":{"duel":{"computer":null}},"shots":[{"puck":0,"heading":270,"power":10}],"is_muted":true}`
   tab.store(:local, slot, later, is_heard: false)
-  if each(true, false) {
-    strike(tab, 2, 0, 20)
-  } else {
-    tab.hide()
-    tab.show()
+  match each("shoot", "pass", "wake") {
+    "shoot" => strike(tab, 2, 0, 20)
+    "pass" => tab.click("Pass")
+    else => {
+      tab.hide()
+      tab.show()
+    }
   }
 
   wait(4s)
@@ -329,7 +331,8 @@ fn game_stored(tab: BrowserTab) -> Text {
 
 test "whatever three tabs do at once, only a new game takes back a shot, and they end up alike" {
   set_time_limit(120s)
-  seed = each(0..4)
+  seed = each(0..6)
+  has_passes = seed >= 4
   var rng = random.new(seed)
   rival = ["A friend", "Gentle"][seed % 2]
   tabs = [open_game(rival: rival), open_page(), open_page()]
@@ -353,7 +356,12 @@ test "whatever three tabs do at once, only a new game takes back a shot, and the
       }
       else => if tab.is_enabled("Shoot") {
         shots = tab.count(css("ol li"))
-        strike(tab, 1, rng.below(360), 10)
+        if has_passes and rng.chance(0.5) {
+          tab.click("Pass")
+        } else {
+          strike(tab, 1, rng.below(360), 10)
+        }
+
         expect game_stored(tab).split_text("heading").list().size - 1 == shots + 1
       }
     }

@@ -18,6 +18,7 @@ pub data Scene {
   crumbled: List<LooseTile> = [],
   island: List<LooseTile> = [],
   castaways: List<Puck> = [],
+  is_pass: Bool = false,
   is_tremor: Bool = false,
 }
 

@@ -2,6 +2,7 @@
 import ./aim
 import ./playback
 import ./rules/computer { Search }
+import ./rules/game { Move }
 import ./rules/round { Round, Setup }
 import ./rules/slide { Shot }
 import ./saves
@@ -23,19 +24,27 @@ pub live game = @round.game
 pub live scene = playback.scene else Scene.at_rest(@game)
 pub live marked = @game.marked().filter(cell => @scene.floor.has_tile(cell))
 pub live is_tremor = @scene.is_tremor
-pub live is_under_way = not @round.is_over() and (shoot.running or not @round.reports.is_empty())
-pub live is_computers_turn = not shoot.running and @round.computer_to_play() is not none
-pub live is_players_turn = not shoot.running and not @is_computers_turn and not @round.is_over()
+pub live is_pass = @scene.is_pass
+pub live is_under_way = not @round.is_over() and (play.running or not @round.reports.is_empty())
+pub live is_computers_turn = not play.running and @round.computer_to_play() is not none
+pub live is_players_turn = not play.running and not @is_computers_turn and not @round.is_over()
 
-pub action shoot(shot: Shot) {
+pub action play(move: Move) {
   skip if running
 
-  next = @round.after(:shot(shot)) else panic("the page offered a shot that isn't allowed")
+  next = @round.after(move) else panic("the page offered a move that isn't allowed")
 
   // Saving first means that a reload can't take back a shot that's going badly.
   if not saves.keep(next) { return }
-  @last_shot = shot
-  await playback.play(@game.slide(shot), @game.tremor(:shot(shot)))
+  match move {
+    :shot(shot) => {
+      @last_shot = shot
+      await playback.show_shot(@game.slide(shot))
+    }
+    :pass => await playback.show_pass(@game)
+  }
+
+  if @game.tremor(move) is some(falls) { await playback.show_tremor(falls) }
   playback.clear()
   @round = next
   if next.has_human_winner() { sound.play(:fanfare) }
@@ -54,12 +63,12 @@ task take_computers_turn {
 
   @computers_shot = search.choice()
   await sleep(time_to_take_aim)
-  shoot(@computers_shot.take() else panic("the computer's shot has gone"))
+  play(:shot(@computers_shot.take() else panic("the computer's shot has gone")))
 }
 
 // A browser keeps one game, so every tab shows that one, once its own shot has played out.
 task follow_other_tabs {
-  run while saves.is_behind and not shoot.running
+  run while saves.is_behind and not play.running
 
   switch_to(saves.catch_up())
 }
@@ -71,7 +80,7 @@ pub fn start(setup: Setup) {
 }
 
 fn switch_to(take next: Round) {
-  shoot.stop()
+  play.stop()
   playback.clear()
   aim.reset()
   @computers_shot = none

@@ -22,5 +22,7 @@ svg { flex: none; width: 1.6rem; height: 1.6rem }
 label { margin: 0; font-weight: inherit }
 input { width: 100%; --primary: var(--team); accent-color: var(--team) }
 
-.shoot { grid-column: 1 / -1; border: 0; background: var(--team); color: #1a0b0b; font-weight: 700 }
+.moves { display: flex; grid-column: 1 / -1; gap: 1rem; touch-action: manipulation }
+.shoot { flex: 2; border: 0; background: var(--team); color: #1a0b0b; font-weight: 700 }
 .shoot:enabled:hover { filter: brightness(1.12) }
+.pass { flex: 1; min-height: 2.75rem }

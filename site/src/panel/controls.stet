@@ -45,12 +45,20 @@ pub view Controls() {
       on.input={aim.set_power(value)}
     />
     <span class="figure">"{@power}%"</span>
-    <button class="shoot" on.click={shoot()}>"Shoot"</button>
+    <div class="moves">
+      <button class="shoot" on.click={shoot()}>"Shoot"</button>
+      if session.round.setup is :duel(_) { <button class="pass" on.click={pass()}>"Pass"</button> }
+    </div>
   </fieldset>
 }
 
-// The button is about to be disabled, which would leave the keyboard's focus nowhere.
+// Either button is about to be disabled, which would leave the keyboard's focus nowhere.
 fn shoot() {
   Window.focus("board")
   aim.shoot()
+}
+
+fn pass() {
+  Window.focus("board")
+  aim.pass()
 }

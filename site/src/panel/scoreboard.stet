@@ -34,6 +34,7 @@ fn status() -> Text {
   if session.round.is_over() { return "That was your one shot." }
   if session.is_computers_turn { return "The computer is taking aim…" }
   if session.is_tremor { return "A tremor shakes the floor…" }
+  if session.is_pass { return "{session.game.turn.label} passes…" }
   if not session.is_players_turn { return "{session.game.turn.label} shoots…" }
   if session.round.setup is :trick(trick) { return "{trick.label}: {trick.hint}" }
   "{session.game.turn.label} to shoot. Pull a puck back, and let go."
