@@ -80,6 +80,9 @@ pub fn shoot() {
 
 pub fn pass() {
   if not session.is_players_turn or not session.round.setup.lets_pass(session.game.turn) { return }
+
+  // The controls are about to be disabled, and one of them may have the focus.
+  Window.focus("board")
   sound.wake()
   session.play(:pass)
   reset()

@@ -1,5 +1,6 @@
 import ./board/board { Board }
 import ./ending { Ending }
+import ./keys
 import ./panel/controls { Controls }
 import ./panel/history { History }
 import ./panel/scoreboard { Scoreboard }
@@ -14,7 +15,7 @@ import ./sound
 claim never uses Random except [saves.keep, sound.play]
 
 view Page() {
-  <main class="dark" class.over={session.round.is_over()} data-team={leading_team().name}>
+  <main class="dark" class.over={session.round.is_over()} data-team={leading_team().name} on.keydown={keys.press(event, keys.page_commands)}>
     <header><h1>"The Hole " <span>"Keeps Growing"</span></h1></header>
     <Scoreboard/>
     <div class="stage"><Board/></div>

@@ -2,9 +2,14 @@
 import widgets/shortcuts { Command, Listener }
 import ./aim
 
-pub type Action = turn(degrees: Int) | push(power: Int) | next_puck | shoot | let_go
+pub type Action = turn(degrees: Int) | push(power: Int) | next_puck | shoot | pass | let_go
 
-pub const commands: List<Command<Action>> = [
+// No button or slider has a use for P, so it works wherever the focus is.
+pub const page_commands: List<Command<Action>> = [
+  Command { id: :pass, label: "Pass, in a duel", keys: "p" },
+]
+
+pub const floor_commands: List<Command<Action>> = [
   Command { id: :next_puck, label: "Pick the next puck", keys: "n" },
   Command { id: :turn(-1), label: "Turn left", keys: "left" },
   Command { id: :turn(1), label: "Turn right", keys: "right" },
@@ -18,7 +23,7 @@ pub const commands: List<Command<Action>> = [
 
 var listener = Listener()
 
-pub fn press(event: KeyEvent) {
+pub fn press(event: KeyEvent, commands: [Command<Action>]) {
   action = @listener.press(event, commands) else return
   shot = aim.shot else return
   match action {
@@ -27,6 +32,7 @@ pub fn press(event: KeyEvent) {
     :next_puck => aim.pick_next()
     // A key that's still held from the last turn mustn't take the next player's shot.
     :shoot => if not event.repeat { aim.shoot() }
+    :pass => if not event.repeat { aim.pass() }
     :let_go => aim.let_go()
   }
 }

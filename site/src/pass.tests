@@ -1,7 +1,7 @@
 import test_tabs { BrowserTab, becomes_true, css, open_blank_tab, role, wait }
 import ./helpers {
-  count_shown, latest_report, line_up, open_before_tremor, open_game, open_page, play_out, row,
-  start_game,
+  count_shown, latest_report, line_up, open_before_tremor, open_game, open_page, open_trick,
+  play_out, row, start_game, strike,
 }
 
 with test_tabs
@@ -65,6 +65,9 @@ test "passes are in the ending's total, and there's none after it" {
   play_out(tab, [(1, 90, 30)])
   expect tab.is_visible("Gold wins") and tab.is_visible(role(:img, "Gold has 4 pucks"))
   expect tab.is_disabled("Pass")
+  tab.press("p")
+  wait(1s)
+  expect tab.is_focused("Play again")
   expect tab.is_visible("After 7 shots, the hole has grown from 1 tile to 8.")
 }
 
@@ -94,9 +97,9 @@ test "a double click passes once" {
 }
 
 test "a held key passes once" {
-  key = each("enter", "space")
+  key = each("p", "enter", "space")
   tab = open_game()
-  tab.focus("Pass")
+  if key != "p" { tab.focus("Pass") }
   tab.key_down(key)
   for _ in 0..20 {
     wait(100ms)
@@ -137,4 +140,55 @@ test "a reload can't take back a pass that's under way, but a new game stops it"
   wait(2s)
   expect tab.count(css("ol li")) == 0
   expect tab.texts(role(:status)) == ["Red to shoot. Pull a puck back, and let go."]
+}
+
+test "P passes, from the floor or any control, and the rival's shot is the second" {
+  tab = open_game()
+  tab.press_in(each("The floor", "Power", "Puck 2", "How to play"), "p")
+  wait(1s)
+  expect tab.is_focused(css("#board"))
+  play_out(tab, [(2, 180, 100)])
+  expect latest_report(tab) == ["2. Gold", "8 tiles crumbled.", "Red lost 1 puck."]
+  expect row(tab, 5) == "32222..2223" and tab.texts(css(".up strong")) == ["Red"]
+}
+
+test "P does nothing with Ctrl, or in a dialog" {
+  tab = open_game()
+  tab.press("ctrl+p")
+  tab.click("How to play")
+  tab.press("p")
+  tab.click("Got it")
+  wait(1s)
+  expect tab.count(css("ol li")) == 0
+}
+
+test "P does nothing while the pucks slide" {
+  tab = open_game()
+  strike(tab, 2, 0, 100)
+  wait(300ms)
+  tab.press("p")
+  wait(10s)
+  expect tab.texts(css("ol b")) == ["1. Red"] and tab.texts(css(".up strong")) == ["Gold"]
+}
+
+test "the computer answers a pass with the shot that it shows, and P can't pass for it" {
+  tab = open_game(rival: "Gentle")
+  tab.press("p")
+  expect becomes_true(5s, () => tab.count(css(".guide")) == 1 and tab.is_disabled("Pass"))
+  shown = "\"heading\":{tab.value("Direction")},\"power\":{tab.value("Power")},"
+  tab.press("p")
+  wait(15s)
+  expect (tab.stored(:local, "the-hole-keeps-growing") else "").contains(shown)
+  expect tab.texts(css("ol b")) == ["2. Gold", "1. Red"] and not latest_report(tab).has("Passed.")
+  expect tab.is_visible("Passed.") and tab.texts(css(".up strong")) == ["Red"]
+}
+
+test "a trick shot has no Pass, and P doesn't even drop its aim" {
+  tab = open_trick("The Neck")
+  expect not tab.is_visible("Pass")
+  line_up(tab, 1, 90, 40)
+  tab.press("p")
+  wait(1s)
+  tab.click("Shoot")
+  expect becomes_true(10s, () => tab.is_visible("Solved!"))
 }

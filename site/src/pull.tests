@@ -77,6 +77,16 @@ test "a pull that begins while pucks are moving does nothing" with test_tabs {
   expect tab.is_enabled("Shoot") and tab.count(css(".sling")) == 0
 }
 
+test "a pass drops a pull, so letting go doesn't shoot for the rival" with test_tabs {
+  tab = open_game()
+  pull_back(tab)
+  tab.press("p")
+  wait(1s)
+  tab.pointer_up()
+  expect_no_shot(tab)
+  expect tab.texts(css("ol li > *")) == ["1. Red", "Passed."]
+}
+
 test "a second finger doesn't shoot, and nor does a touch that's interrupted" with test_tabs {
   tab = open_blank_tab()
   tab.add_touch_screen()

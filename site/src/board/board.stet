@@ -24,7 +24,7 @@ pub view Board() {
     aria-describedby="tremor-warning"
     class.ready={session.is_players_turn}
     class.shaking={session.is_tremor}
-    on.keydown={keys.press(event)}
+    on.keydown={keys.press(event, keys.floor_commands)}
     on.pointerdown={if event.button == 0 { aim.grab(event.id, place_of(event)) }}
     on.pointermove={aim.drag(event.id, place_of(event))}
     on.pointerup={aim.release(event.id)}

@@ -55,7 +55,7 @@ pub view Help(on.close) {
     </div>
     <details>
       <summary>"Keys, for when the floor has the focus"</summary>
-      <Sheet commands={keys.commands}/>
+      <Sheet commands={keys.floor_commands + keys.page_commands}/>
     </details>
     <footer><button class="primary" on.click={on.close()}>"Got it"</button></footer>
   </Dialog>

@@ -47,18 +47,13 @@ pub view Controls() {
     <span class="figure">"{@power}%"</span>
     <div class="moves">
       <button class="shoot" on.click={shoot()}>"Shoot"</button>
-      if session.round.setup is :duel(_) { <button class="pass" on.click={pass()}>"Pass"</button> }
+      if session.round.setup is :duel(_) { <button class="pass" on.click={aim.pass()}>"Pass"</button> }
     </div>
   </fieldset>
 }
 
-// Either button is about to be disabled, which would leave the keyboard's focus nowhere.
+// The button is about to be disabled, which would leave the keyboard's focus nowhere.
 fn shoot() {
   Window.focus("board")
   aim.shoot()
-}
-
-fn pass() {
-  Window.focus("board")
-  aim.pass()
 }
