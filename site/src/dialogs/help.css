@@ -3,7 +3,7 @@ p { margin: 0.5rem 0 1rem }
 .lessons { display: grid; grid-template-columns: repeat(3, 1fr); gap: 1rem; margin-bottom: 1rem }
 figure { display: grid; gap: 0.6rem; align-content: start; margin: 0 }
 svg { width: 100%; border-radius: 8px; background: #0a0418 }
-figcaption { color: var(--muted-foreground); font-size: 0.875rem }
+figcaption, .passing { color: var(--muted-foreground); font-size: 0.875rem }
 b { color: var(--foreground) }
 
 /* The tremor's lesson is the longest, and has a row to itself. */

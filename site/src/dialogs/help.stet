@@ -13,6 +13,8 @@ import ../rules/grid { Cell, cell_at }
 import ../rules/puck { set_out }
 import ../rules/slide { Power, Shot }
 
+const all_commands = keys.floor_commands + keys.page_commands
+
 pub view Help(on.close) {
   <Dialog aria-label="How to play" on.close={on.close()}>
     <h2 tabindex="-1" autofocus>"How to play"</h2>
@@ -53,9 +55,14 @@ pub view Help(on.close) {
         "Cracks run and islands drop as usual, and the count starts again. You can turn tremors off in New game."
       </Lesson>
     </div>
+    <p class="passing">
+      <b>"You can pass. "</b>
+      "In a duel, press Pass or the P key to hand over the turn without striking a puck or wearing a tile. "
+      "It counts as your shot, so it runs the count down, and at 1 it brings the tremor."
+    </p>
     <details>
       <summary>"Keys, for when the floor has the focus"</summary>
-      <Sheet commands={keys.floor_commands + keys.page_commands}/>
+      <Sheet commands={all_commands}/>
     </details>
     <footer><button class="primary" on.click={on.close()}>"Got it"</button></footer>
   </Dialog>

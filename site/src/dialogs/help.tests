@@ -10,3 +10,11 @@ test "the help's pictures show what their captions say" with test_tabs {
   tab.click("Got it")
   expect tab.count(role(:dialog)) == 0
 }
+
+test "the help tells of passing, and lists its key" with test_tabs {
+  tab = open_tab("/")
+  tab.click("How to play")
+  expect tab.has_text(css(".passing"), "press Pass or the P key")
+  tab.click(css("summary"))
+  expect tab.is_visible("Pass, in a duel")
+}
