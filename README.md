@@ -9,9 +9,9 @@ trick shots.
     stet prove
 
 Pull a puck back and let go, with a mouse or a finger. You can also use the sliders, or the arrow
-keys, N and Space. A guide shows the shot as far as the first puck that it hits, and stripes the
-tiles that are sure to fall. The count to the next tremor is on the top wall, and a marked tile has a
-white wedge in each corner. The browser keeps your latest game.
+keys, N and Space. P passes. A guide shows the shot as far as the first puck that it hits, and stripes
+the tiles that are sure to fall. The count to the next tremor is on the top wall, and a marked tile
+has a white wedge in each corner. The browser keeps your latest game.
 
 It's written in Stet, whose pages are experimental, and has only been tried in Chromium.
 
@@ -87,6 +87,9 @@ Where the brief was silent, I decided these.
   the nearest direction that it wouldn't, at 5%. If there's none, the aim stays at the rival.
 - **The pucks of the side to shoot have one to four spots,** as their buttons in the picker do. When
   one is lost, the rest are counted from one again.
+- **A pass takes 0.7 seconds,** in which nobody can shoot or pass. That's what drops the second half
+  of a double click.
+- **P works wherever the focus is,** except in a dialog. The other keys need it on the floor.
 - **A trick shot** is an extra, with its own floor and number of pucks, and allows one shot.
 - **A saved game keeps its position.** It's replayed from its shots. A shot that was saved before
   every corner counted is replayed as it was played, and the game goes on from there by these rules.
@@ -108,13 +111,17 @@ These hold for every floor and every shot, for calls that return.
   marked tiles are exactly those on a rim while it's 1.
 - A tremor comes exactly when the count was 1 and the shot cost no puck. It takes every marked tile
   that's left, and then just what the cracks and the islands take. It changes no number.
-- A duel with tremors is over within 80 shots, on each of the four floors.
+- A duel with tremors is over within 80 shots, on each of the four floors, passes included.
 - Without tremors, a turn is its shot and nothing more.
 - A puck is lost exactly when there's no tile left under its center where it stopped.
 - No tile comes back or gets stronger, no puck appears or changes sides, and standing pucks that
   start apart never end up overlapping.
 - A round takes a shot exactly when it's of the player's own puck, the rival still has one, and it
-  isn't a trick's second. Its next game is the one that these rules give, with the turn passed.
+  isn't a trick's second. Its next game is the one that these rules give, with the rival to play.
+- A round takes a pass exactly when it's a duel that isn't over, and it isn't the computer's turn. The
+  pass is listed for the side whose turn it was, and the turn goes to the rival.
+- A pass moves no puck and changes no tile's number. Unless it brings a tremor, it leaves the floor
+  and the pucks just as they were.
 - A player has won exactly when there are pucks and all are theirs. It's a draw exactly when there
   are none. A trick is solved exactly when Red has won it.
 - A turn's report has whether there was a tremor, how many tiles fell to the shot and how many to the
@@ -122,7 +129,7 @@ These hold for every floor and every shot, for calls that return.
 - A duel's first aim is the usual one if the forecast doesn't show it falling. It's one that isn't
   shown falling if any direction has one at the weakest power. The forecast itself is only tested,
   and so is that the page uses this aim.
-- Replaying a round's saved shots gives back its game, in the same version of the program.
+- Replaying a round's saved shots and passes gives back its game, in the same version of the program.
 - The computer is to play only on Gold's turn in a duel against it, and a shot that it chooses is
   allowed.
 - A press that stays within half a tile of where it began gives no shot, wherever it lands.
@@ -148,21 +155,23 @@ Where the proofs stop:
   that test, it would change players' games too. So keep the old behavior for the old shots, as
   `Tracking` in rules/slide.stet does, and leave those files alone. Don't roll back to a release
   from before `Tracking`, which would replay every shot the old way, or from before tremors, which
-  would replay a game without them.
+  would replay a game without them. One from before passes would take a game back to just before its
+  first pass.
 - The opening positions, that every trick can be solved, and that the guide's forecast comes true,
   tremor and all, with its arrow pointing the way that a knock pushes.
 - That the computer shows and takes one shot through reloads in three tabs, and varies between games.
   A release that changes how it thinks would change an aim that was showing at the time.
 - How well the computer plays, that it reckons with tremors, and how a report splits a shot's tiles
   into crumbled and cut off.
-- All that the page draws and does, including clicks that slip, interrupted pulls, held keys, a new
-  game in mid-shot, reloads, damaged saves, several tabs at once, forty shapes of window, and what
-  the hint, the guide, the count, the marks and the ending cover. On each floor, the last frame of
-  each of a few shots is compared with the rules' answer. The sounds are only tested to play without
-  an error. Storage has no lock, so of two tabs' shots in the same few milliseconds, only one is kept.
+- All that the page draws and does, including clicks that slip, interrupted pulls, held keys, a
+  double click or tap on "Pass", a new game in mid-shot, reloads, damaged saves, several tabs at
+  once, forty shapes of window, and what the hint, the guide, the count, the marks and the ending
+  cover. On each floor, the last frame of each of a few shots is compared with the rules' answer. The
+  sounds are only tested to play without an error. Storage has no lock, so of two tabs' shots in the
+  same few milliseconds, only one is kept.
 
 The collapse is also compared with a slow, plain version on random floors, and so are whole turns of
-drawn games, with tremors and without.
+drawn games, with and without tremors and passes.
 
 The tests can't see a CSS animation or hear a sound. That a tremor shakes the floor, keeps still for
 reduced motion and is silent when muted was checked by hand. The warning at 1 is tested to be in a
@@ -174,7 +183,7 @@ live region, and hasn't been tried with a screen reader.
 |-|-|
 | rules/ | The game, with no vars or views. Start at floor.stet and game.stet. The lemmas are in proofs/ |
 | session, playback, scene | The game in progress, and how a shot is shown |
-| aim, pull, keys | Lining up a shot |
+| aim, pull, keys | Lining up a shot, or passing |
 | saves, sound | What the browser keeps, and what it plays |
 | board/, panel/, dialogs/, ending | The views, each with its style sheet |
 
