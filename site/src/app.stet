@@ -15,7 +15,12 @@ import ./sound
 claim never uses Random except [saves.keep, sound.play]
 
 view Page() {
-  <main class="dark" class.over={session.round.is_over()} data-team={leading_team().name} on.keydown={keys.press(event, keys.page_commands)}>
+  <main
+    class="dark"
+    class.over={session.round.is_over()}
+    data-team={leading_team().name}
+    on.keydown={keys.press(event, keys.page_commands)}
+  >
     <header><h1>"The Hole " <span>"Keeps Growing"</span></h1></header>
     <Scoreboard/>
     <div class="stage"><Board/></div>

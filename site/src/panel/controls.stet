@@ -47,7 +47,9 @@ pub view Controls() {
     <span class="figure">"{@power}%"</span>
     <div class="moves">
       <button class="shoot" on.click={shoot()}>"Shoot"</button>
-      if session.round.setup is :duel(_) { <button class="pass" on.click={aim.pass()}>"Pass"</button> }
+      if session.round.setup is :duel(_) {
+        <button class="pass" on.click={aim.pass()}>"Pass"</button>
+      }
     </div>
   </fieldset>
 }

@@ -14,8 +14,8 @@ pub data SavedShot {
 
 SavedShot is Json
 
-// A pass has a shot's fields, with an id that no puck has. So a release from before passes can still
-// read the save, and its solved tricks, and only stops its replay there.
+// A pass has a shot's fields, with an id that no puck has. So a release from before passes can
+// still read the save, and its solved tricks, and only stops its replay there.
 const saved_pass = SavedShot { puck: -1, heading: 0, power: least_power, is_pass: true }
 
 pub fn SavedShot.new(move: Move) -> SavedShot {
