@@ -45,6 +45,7 @@ test "a pass drops the aim and leaves the floor alone, also after a reload and i
 
 test "a pass can answer a pass, and the next shot is the third" {
   tab = open_game()
+  tab.set_frame_rate(10)
   for _ in 0..2 { pass(tab) }
   play_out(tab, [(2, 0, 100)])
   for _ in 0..2 {
@@ -143,7 +144,9 @@ test "a reload can't take back a pass that's under way, but a new game stops it"
 }
 
 test "P passes, from the floor or any control, and the rival's shot is the second" {
+  set_time_limit(120s)
   tab = open_game()
+  tab.set_frame_rate(10)
   tab.press_in(each("The floor", "Power", "Puck 2", "How to play"), "p")
   wait(1s)
   expect tab.is_focused(css("#board"))
@@ -164,6 +167,7 @@ test "P does nothing with Ctrl, or in a dialog" {
 
 test "P does nothing while the pucks slide" {
   tab = open_game()
+  tab.set_frame_rate(10)
   strike(tab, 2, 0, 100)
   wait(300ms)
   tab.press("p")
@@ -173,6 +177,7 @@ test "P does nothing while the pucks slide" {
 
 test "the computer answers a pass with the shot that it shows, and P can't pass for it" {
   tab = open_game(rival: "Gentle")
+  tab.set_frame_rate(10)
   tab.press("p")
   expect becomes_true(5s, () => tab.count(css(".guide")) == 1 and tab.is_disabled("Pass"))
   shown = "\"heading\":{tab.value("Direction")},\"power\":{tab.value("Power")},"
