@@ -98,51 +98,66 @@ Where the brief was silent, I decided these.
 
 ## What's proved
 
-These hold for every floor and every shot, for calls that return.
+These hold for every floor and every shot, within the limits that follow them.
 
-- A tile loses exactly one each time that a puck leaves it, down to 0. A puck that's over a hole has
-  stopped, and never goes on from it.
-- The tiles that crumble are exactly the 0s, and the 1s that are joined to a 0 or a hole through
-  other 1s. The tiles that then drop are exactly those with no edge-connected path to the wall.
+The floor and the pucks:
+
+- A tile loses exactly one each time that a puck leaves it, down to 0. A puck that reaches a hole
+  goes no further.
+- The tiles that crumble are exactly the 0s, and the 1s that are joined to a 0 or a hole, directly or
+  through other 1s. The tiles that then drop are exactly those with no edge-connected path to the wall.
 - Between shots, every tile has such a path, no 0 stands, no 1 stands on a rim, and every puck is on
-  a tile. A tile that touches the wall stays if it's still 2 or more when the pucks have stopped,
-  unless it's marked and a tremor comes.
-- There's a count exactly in a duel with tremors. It starts at 5, and follows the rule above. The
-  marked tiles are exactly those on a rim while it's 1.
-- A tremor comes exactly when the count was 1 and the shot cost no puck. It takes every marked tile
-  that's left, and then just what the cracks and the islands take. It changes no number.
+  a tile.
+- A tile by the wall that's still 2 or more when the pucks have stopped can only fall if it's marked
+  and a tremor comes.
+- A puck is lost exactly when there's no tile left under its center where it stopped.
+- No tile comes back or gets stronger, and no puck appears or changes sides. Standing pucks that
+  start apart never end up overlapping.
+
+Tremors:
+
+- Only a duel with tremors has a count, and it always has one. The count starts at 5, and follows the
+  rule above. While it's 1, the marked tiles are exactly those on a rim. Otherwise there are none.
+- A tremor comes exactly when the count was 1 and the shot or pass cost no puck. It takes every marked
+  tile that's left, and then just what the cracks and the islands take. It changes no number.
 - A duel with tremors is over within 80 shots, on each of the four floors, passes included.
 - Without tremors, a turn is its shot and nothing more.
-- A puck is lost exactly when there's no tile left under its center where it stopped.
-- No tile comes back or gets stronger, no puck appears or changes sides, and standing pucks that
-  start apart never end up overlapping.
-- A round takes a shot exactly when it's of the player's own puck, the rival still has one, and it
-  isn't a trick's second. Its next game is the one that these rules give, with the rival to play.
-- A round takes a pass exactly when it's a duel that isn't over, and it isn't the computer's turn. The
-  pass is listed for the side whose turn it was, and the turn goes to the rival.
+
+Turns:
+
+- A shot is allowed exactly when the game isn't over and the puck belongs to the side whose turn it
+  is. A trick is over after one shot.
+- A pass is allowed exactly in a duel that isn't over, when it isn't the computer's turn.
+- A shot or a pass leads to the position that these rules give, and the turn goes to the rival.
 - A pass moves no puck and changes no tile's number. Unless it brings a tremor, it leaves the floor
   and the pucks just as they were.
 - A player has won exactly when there are pucks and all are theirs. It's a draw exactly when there
   are none. A trick is solved exactly when Red has won it.
-- A turn's report has whether there was a tremor, how many tiles fell to the shot and how many to the
-  tremor, and how many pucks each side lost.
-- A duel's first aim is the usual one if the forecast doesn't show it falling. It's one that isn't
-  shown falling if any direction has one at the weakest power. The forecast itself is only tested,
-  and so is that the page uses this aim.
-- Replaying a round's saved shots and passes gives back its game, in the same version of the program.
-- The computer is to play only on Gold's turn in a duel against it, and a shot that it chooses is
-  allowed.
+- Each turn is recorded with who took it, whether it was a pass, whether it brought a tremor, how many
+  tiles fell to the shot and to the tremor, and how many pucks each side lost.
+- Replaying a game's shots and passes gives the same position, in the same version of the program.
+
+Aiming, and the computer:
+
+- A duel's first aim is changed only if the guide shows its puck falling. If the guide shows no fall
+  for some direction at 5%, it shows none for the first aim. That doesn't make the aim safe: the
+  guide stops at the first hit, and the puck can still be lost after that.
 - A press that stays within half a tile of where it began gives no shot, wherever it lands.
-- Apart from the sounds' pitches, the page draws a random number only as it saves the game.
+- The computer's turns are exactly Gold's, in a duel against it, and any shot that it chooses is
+  allowed.
+- New luck is drawn only as the game is saved, apart from the sounds' pitches.
 
 Where the proofs stop:
 
-- They follow a puck from one place to the next. That each place is inside the wall, and in the same
-  cell as the last or one that touches it, is checked on every move as the game runs. That a puck
-  moves at all, along the right line, and takes in each corner that it clips, is only tested.
-- They don't show that a slide ends.
-- They end at `Round` and `Pull`. That the page hands them the player's shot and the pointer's moves,
-  and shows and saves the answer, is only tested. So is the shot that a real pull gives.
+- **They don't cover the page.** That it passes on what a player does, keeps a player from shooting
+  for the computer, and shows, saves and reloads the result, is only tested.
+- **They don't cover where a shot is aimed.** The guide, the shot that a pull gives, and which
+  direction and power a first aim has, are only tested.
+- **They don't cover the path that a puck takes.** That it moves at all, along the right line, and
+  takes in each corner that it clips, is only tested. That it stays inside the wall and never jumps
+  a tile is checked on every move as the game runs.
+- **They don't show that a turn finishes.** That the pucks always stop, and with no error, is only
+  tested.
 
 ## What's only tested
 
