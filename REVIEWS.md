@@ -1,5 +1,58 @@
 # Reviews
 
+## 2027-01-09, at 141cb1d, where the review below didn't look
+
+**One bug found, in pulling with a finger.** I tried the built page in Chromium 156. Touch was
+simulated, and I had no real phone.
+
+- The sliding: 55,276 shots against a model that was written afresh from the program's constants, with
+  steps 200 times finer. In 99.5% every puck ended within a quarter of a tile, and in 75 shots one was
+  over a tile away. The few of those that I traced turned on a hole's very edge or a graze.
+- 16.5 million random shots through the rules, built as a native program, on all four floors. None
+  panicked, or slid for more than 2.2 s. Every striped tile fell, and a guide that showed no hit was
+  always right about its puck.
+- Long presses, pinches, and scrolling during a press. A double tap on the ending's buttons in 21
+  shapes of window, which never took a turn. A game that ends beneath a dialog.
+- Going Back to a tab that was left in mid-shot while another played on, and a browser that's closed
+  or killed. Other keyboard layouts, and forced colors. Ruthless answers in 3 s on a CPU slowed sixfold.
+
+### Bugs
+
+1. **A finger that rests before it pulls can't shoot.**
+   - **Input:** a first visit at 390x800, in Chromium's phone mode. Put a finger on Red's first puck,
+     keep it still for a second, pull it a tile and a half straight down, and let go.
+   - **The right answer:** the puck is shot at 0° and 43%. README says to pull back and let go "with a
+     mouse or a finger", and that once a press has gone half a tile "it's a pull". It gives no time
+     limit, and pausing to choose a shot is ordinary play.
+   - **What it did:** nothing. There's no band and no shot, and it's still "Red to shoot". The player
+     has to lift the finger and start again. Rests of 0.7, 1 and 2 s all failed, and so did 1 s on the
+     open floor. A rest of 0.6 s or less shoots, as does a mouse that rests for 2 s, or a finger that
+     rests in mid-pull.
+   - **To see it:** use the DevTools protocol's `Emulation.setEmitTouchEventsForMouse`, with the
+     `mobile` configuration, and `Input.emulateTouchFromMouseEvent`. Touches sent by
+     `Input.dispatchTouchEvent` never become a long press, and don't show it.
+
+### For the owner to decide
+
+None of these clearly breaks a rule in README.md. The worst is first.
+
+1. **A pinch on the floor takes a shot.** At 390x800, in a new game on The Well, put one finger on the
+   bottom left corner of the hole and a second on its top right, and spread each by two tiles across
+   and two up or down. Nothing zooms, and Red shoots (1, 45°, 93) and loses that puck. Should a second
+   finger call a pull off?
+2. **A click shoots if the page scrolls during it.** At 800x950, in a new game on The Well, press the
+   mouse on Red's second puck, turn the wheel down by 100 pixels, slip by one pixel, and let go. Red
+   shoots (2, 359°, 52). The pointer has hardly moved, but the floor has. It didn't happen in windows
+   where the controls are beside the floor.
+3. **A browser that's killed loses its last turns.** With a friend and no tremors, pass 20 times, wait
+   20 s, and kill the browser. It reopens with 7. After a wait of 70 s, or an ordinary close, it has
+   all 20. README says only that "the browser keeps your latest game".
+4. **The picked puck can hide the number of a tile that it isn't on.** With a friend on The Well, play
+   (4, 146°, 91), (2, 335°, 48), (2, 238°, 41), (3, 181°, 12), (2, 0°, 15), (1, 299°, 30) and
+   (1, 355°, 17), without tremors. Gold's first puck covers most of the 3 in the second row and fourth
+   column, and shows the 4 of the tile above. README promises every number only before the first shot.
+5. **P doesn't pass on a Russian or Greek keyboard layout,** where that key types з or π.
+
 ## 2027-01-08, at d80405c, after passing was added
 
 **No bug found.** I tried the built page in Chromium, by mouse, keys and simulated touch.
