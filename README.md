@@ -74,6 +74,11 @@ The owner has settled these.
   would hide one. A pull's own band can still cover one, for as long as it's held.
 - **The whole floor can be seen after the last shot.** The card with the result is above the
   controls, and covers nothing.
+- **A pass counts toward a tremor,** so the bound of 80 shots stands.
+- **A first aim can lose its puck after a hit,** since the guide stops there.
+- **A browser that's killed can lose its last turns,** as can full storage, or two tabs that move at
+  once. Going back to an older release isn't supported.
+- **N and P go by the letter that's typed,** so a layout without those letters uses the buttons.
 
 Where the brief was silent, I decided these.
 
