@@ -1,5 +1,5 @@
 // Ways for page tests to start a game, take a shot and read the floor.
-import test_tabs { BrowserTab, becomes_true, css, open_tab }
+import test_tabs { BrowserTab, becomes_true, css, open_blank_tab, open_tab }
 
 // Sound needs a real browser, which is far slower than the simulated one, so most tests go without.
 pub fn open_page() -> BrowserTab {
@@ -15,6 +15,15 @@ pub fn open_game(
 ) -> BrowserTab {
   tab = open_page()
   start_game(tab, rival: rival, floor: floor, has_tremors: has_tremors)
+  tab
+}
+
+pub fn open_game_on_phone(width: Int, height: Int) -> BrowserTab {
+  tab = open_blank_tab()
+  tab.add_touch_screen()
+  tab.resize(width, height)
+  tab.visit("/")
+  start_game(tab)
   tab
 }
 

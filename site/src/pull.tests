@@ -1,6 +1,6 @@
 import random
 import test_tabs { BrowserTab, becomes_true, css, open_blank_tab, wait }
-import ./helpers { open_game, place_of, row, start_game }
+import ./helpers { open_game, open_game_on_phone, place_of, row }
 import ./rules/arena { Arena }
 
 const board = css("#board")
@@ -104,12 +104,7 @@ test "a second finger doesn't shoot, and nor does a touch that's interrupted" wi
 type Hand = mouse | finger
 
 fn open_game_for(hand: Hand) -> BrowserTab {
-  if hand == :mouse { return open_game() }
-  tab = open_blank_tab()
-  tab.add_touch_screen()
-  tab.visit("/")
-  start_game(tab)
-  tab
+  if hand == :mouse { open_game() } else { open_game_on_phone(1280, 800) }
 }
 
 fn Hand.press(self, tab: BrowserTab, x: F64, y: F64) {
@@ -173,4 +168,45 @@ test "a press that stays within half a tile of where it began only ever picks a 
     if near.team == :red and (start - near.position).length() < 0.9 { picked = near.id }
     expect tab.attribute("Puck {picked + 1}", "aria-pressed") == "true"
   }
+}
+
+// A phone asks for a menu when a finger rests, and a test's finger doesn't do that by itself.
+fn rest_finger(tab: BrowserTab, time: Duration) {
+  wait(500ms)
+  tab.fire_event(board, "contextmenu")
+  wait(time - 500ms)
+}
+
+// Ends a finger's pull a tile and a half below where it began, with Red's first puck picked.
+fn expect_pull_shoots(tab: BrowserTab, x: F64, y: F64) {
+  Hand.finger.move_to(tab, x, y + 1.5)
+  expect tab.count(css(".sling .band")) == 1 and tab.texts(css(".figure")) == ["0°", "43%"]
+  tab.set_frame_rate(10)
+  tab.finger_up()
+  wait(4s)
+  expect tab.texts(css("ol li > *")) == ["1. Red", "The floor held."]
+  expect row(tab, 5) == "32122.22223"
+}
+
+fn expect_red_still_to_shoot(tab: BrowserTab) {
+  expect tab.texts(css("[role=status]")) == ["Red to shoot. Pull a puck back, and let go."]
+  expect tab.count(css("ol li")) == 0 and tab.count(css(".puck[data-team=red]")) == 4
+}
+
+test "a finger can rest on a puck or the open floor, and then pull" with test_tabs {
+  set_time_limit(120s)
+  (x, y, time) = each((2.5, 8.5, 1s), (2.5, 8.5, 3s), (5.5, 6.5, 1s))
+  tab = open_game_on_phone(390, 800)
+  Hand.finger.press(tab, x, y)
+  rest_finger(tab, time)
+  expect_pull_shoots(tab, x, y)
+}
+
+test "a finger that rests on a puck and lifts only picks it" with test_tabs {
+  tab = open_game_on_phone(390, 800)
+  Hand.finger.press(tab, 6.5, 8.5)
+  rest_finger(tab, 2s)
+  tab.finger_up()
+  expect tab.attribute("Puck 3", "aria-pressed") == "true"
+  expect_red_still_to_shoot(tab)
 }
