@@ -210,3 +210,48 @@ test "a finger that rests on a puck and lifts only picks it" with test_tabs {
   expect tab.attribute("Puck 3", "aria-pressed") == "true"
   expect_red_still_to_shoot(tab)
 }
+
+// The puck that's picked, the direction and the power.
+fn aim_shown(tab: BrowserTab) -> List<Text> {
+  [tab.name_of(css(".segmented [aria-pressed=true]"))] + tab.texts(css(".figure, .sling"))
+}
+
+test "a finger's pull is the same as the mouse's, wherever it rests and for however long"
+    with test_tabs {
+  set_time_limit(120s)
+  var rng = random.new(1), bands = 0
+  tab = open_game_for(:finger)
+  tab.set_frame_rate(4)
+  for _ in 0..8 {
+    path = List.filled_by(3, _ => Vector { x: 11.0 * rng.float(), y: 6.0 + 5.0 * rng.float() })
+    var aims = List<List<Text>>()
+    for hand in Hand.all {
+      for i, place in path {
+        if i == 0 { hand.press(tab, place.x, place.y) } else { hand.move_to(tab, place.x, place.y) }
+        if hand == :finger and rng.chance(0.6) { rest_finger(tab, 1s * rng.between(1, 30)) }
+      }
+
+      aims.push(aim_shown(tab))
+      bands += tab.count(css(".sling .band"))
+      tab.press("escape")
+      hand.lift(tab)
+    }
+
+    expect aims[0] == aims[1]
+    expect_red_still_to_shoot(tab)
+  }
+
+  expect bands >= 12
+}
+
+test "the mouse's right button calls off a pull, whether it's the mouse's or a finger's"
+    with test_tabs {
+  hand = each(Hand.all)
+  tab = open_game_for(hand)
+  hand.press(tab, 4.5, 8.5)
+  hand.move_to(tab, 4.5, 10.0)
+  expect tab.count(css(".sling .band")) == 1
+  if hand == :mouse { tab.fire_event(board, "contextmenu") } else { tab.right_click(board) }
+  hand.lift(tab)
+  expect_no_shot(tab)
+}
