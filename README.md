@@ -66,6 +66,8 @@ The owner has settled these.
 - **A save that can't be read starts afresh,** solved tricks and all.
 - **A click never shoots.** A press that never gets half a tile from where it began only picks a
   puck. Once it has gone that far it's a pull, which can ease back to the weakest shot, or to none.
+- **A finger may rest for any time,** on a puck or the open floor. It opens no menu, and its pull gives
+  the same shot as the mouse's. Escape and the mouse's right button call a pull off.
 - **The computer takes the shot that it shows,** once, through any reloads and in any tab. Its luck
   is drawn afresh and saved with each shot and each new game, and it thinks from that alone. If
   storage is full or can't be used, the game goes on, and a reload goes back to what was last saved.

@@ -1,5 +1,5 @@
 // The shot that a player is lining up.
-import ./pull { Pull }
+import ./pull { Pointer, Pull }
 import ./rules/first_aim { made_safe, toward_rival }
 import ./rules/forecast { Forecast }
 import ./rules/puck { Puck }
@@ -93,7 +93,7 @@ pub fn reset() {
   @pull = none
 }
 
-pub fn grab(pointer: Int, place: Vector) {
+pub fn grab(pointer: Pointer, place: Vector) {
   if @pull is not none or not session.is_players_turn { return }
   nearest = @own_pucks.min_by(own => (own.position - place).length()) else return
   if (nearest.position - place).length() < reach { pick(nearest) }
@@ -101,11 +101,11 @@ pub fn grab(pointer: Int, place: Vector) {
 }
 
 pub fn drag(pointer: Int, place: Vector) {
-  if edit @pull is some(pull) and pull.pointer == pointer { pull.move_to(place) }
+  if edit @pull is some(pull) and pull.pointer.id == pointer { pull.move_to(place) }
 }
 
 pub fn release(pointer: Int) {
-  if @pull?.pointer != pointer { return }
+  if @pull?.pointer.id != pointer { return }
   if @pull?.shot() is none { let_go() } else { shoot() }
 }
 

@@ -10,8 +10,11 @@ const longest_pull = 3.0
 // A press is only a click until it first gets this many tiles from where it began.
 const click_radius = 0.5
 
+pub type Device = mouse | finger | pen
+pub data Pointer { id: Int, device: Device }
+
 pub type Pull {
-  pub readonly pointer: Int,
+  pub readonly pointer: Pointer,
   pub readonly anchor: Vector,
   puck: Puck,
   start: Vector,
@@ -21,7 +24,7 @@ pub type Pull {
 
 // A press away from the puck pulls from where it began, which leaves room to aim a puck that's
 // against the edge of the screen.
-pub fn Pull.new(pointer: Int, puck: Puck, place: Vector) -> Pull {
+pub fn Pull.new(pointer: Pointer, puck: Puck, place: Vector) -> Pull {
   is_on_puck = (place - puck.position).length() < slack * 0.8
   Pull {
     pointer,
@@ -54,9 +57,9 @@ pub fn Pull.shot(self) -> Shot? {
 }
 
 // Wherever a press lands, and however it wanders within half a tile of there, it's no shot.
-pub proof fn a_click_never_shoots(puck: Puck, start: Vector, path: [Vector]) {
+pub proof fn a_click_never_shoots(pointer: Pointer, puck: Puck, start: Vector, path: [Vector]) {
   require every place in path { (place - start).length() < 0.5 }
-  claim dragged(Pull(0, puck, start), path).shot() is none
+  claim dragged(Pull(pointer, puck, start), path).shot() is none
 }
 
 spec fn dragged(pressed: Pull, path: [Vector]) -> Pull {

@@ -1,6 +1,7 @@
 // The picture of the game.
 import ../aim
 import ../keys
+import ../pull { Pointer }
 import ../rules/puck { Puck }
 import ../session
 import ./coach { Coach }
@@ -25,14 +26,11 @@ pub view Board() {
     class.ready={session.is_players_turn}
     class.shaking={session.is_tremor}
     on.keydown={keys.press(event, keys.floor_commands)}
-    on.pointerdown={if event.button == 0 { aim.grab(event.id, place_of(event)) }}
+    on.pointerdown={press(event)}
     on.pointermove={aim.drag(event.id, place_of(event))}
     on.pointerup={aim.release(event.id)}
     on.pointercancel={aim.let_go()}
-    on.contextmenu={
-      if aim.pull is not none { event.prevent_default() }
-      aim.let_go()
-    }
+    on.contextmenu={hear_call_for_menu(event)}
   >
     <Paints/>
     <Depths/>
@@ -53,6 +51,28 @@ pub view Board() {
     }
   </svg>
   <Count/>
+}
+
+const main_button = 0
+const right_button = 2
+
+fn press(event: PointerEvent) {
+  if event.button == main_button { aim.grab(pointer_of(event), place_of(event)) }
+  if event.button == right_button { aim.let_go() }
+}
+
+fn pointer_of(event: PointerEvent) -> Pointer {
+  Pointer {
+    id: event.id,
+    device: if event.touch { :finger } else if event.pen { :pen } else { :mouse },
+  }
+}
+
+// A mouse that's pulling sends no second press for its right button, only this. A finger or a pen
+// sends it just by resting, and its pull goes on.
+fn hear_call_for_menu(event: PointerEvent) {
+  if aim.pull is not none or event.touch { event.prevent_default() }
+  if aim.pull?.pointer.device == :mouse { aim.let_go() }
 }
 
 // Only the pucks that are in the picker have spots.
