@@ -255,3 +255,20 @@ test "the mouse's right button calls off a pull, whether it's the mouse's or a f
   hand.lift(tab)
   expect_no_shot(tab)
 }
+
+test "a pinch takes no shot, whichever finger lifts first, and one finger can then pull"
+    with test_tabs {
+  set_time_limit(120s)
+  tab = open_game_on_phone(390, 800)
+  tab.finger_down(board, 300.0, 360.0)
+  tab.finger_down(board, 360.0, 300.0, finger: 2)
+  tab.finger_move(board, 180.0, 480.0)
+  tab.finger_move(board, 480.0, 180.0, finger: 2)
+  (first, second, gap) = each((1, 2, 0s), (1, 2, 1s), (2, 1, 1s))
+  tab.finger_up(finger: first)
+  wait(gap)
+  tab.finger_up(finger: second)
+  expect_red_still_to_shoot(tab)
+  Hand.finger.press(tab, 2.5, 8.5)
+  expect_pull_shoots(tab, 2.5, 8.5)
+}
