@@ -68,6 +68,8 @@ The owner has settled these.
   puck. Once it has gone that far it's a pull, which can ease back to the weakest shot, or to none.
 - **A finger may rest for any time,** on a puck or the open floor. It opens no menu, and its pull gives
   the same shot as the mouse's. Escape and the mouse's right button call a pull off.
+- **A pinch never shoots.** Two fingers on the floor at once call a pull off, and no other can begin
+  until every finger has lifted. The floor doesn't zoom.
 - **The computer takes the shot that it shows,** once, through any reloads and in any tab. Its luck
   is drawn afresh and saved with each shot and each new game, and it thinks from that alone. If
   storage is full or can't be used, the game goes on, and a reload goes back to what was last saved.

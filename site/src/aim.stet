@@ -15,6 +15,11 @@ const reach = 0.9
 var chosen: Shot? = none
 pub var pull: Pull? = none
 
+// The fingers that are on the floor, whoever's turn it was when they landed.
+var fingers = Set<Int>()
+
+pub live is_floor_held = @pull is not none or not @fingers.is_empty()
+
 // Whether a duel is waiting for its first shot, and nobody has aimed or shot since the page opened.
 pub live is_untouched = @chosen is none
   and @pull is none
@@ -94,7 +99,11 @@ pub fn reset() {
 }
 
 pub fn grab(pointer: Pointer, place: Vector) {
-  if @pull is not none or not session.is_players_turn { return }
+  was_held = @is_floor_held
+  if pointer.device == :finger { @fingers.add(pointer.id) }
+  if @fingers.size > 1 { let_go() }
+  if was_held or not session.is_players_turn { return }
+
   nearest = @own_pucks.min_by(own => (own.position - place).length()) else return
   if (nearest.position - place).length() < reach { pick(nearest) }
   @pull = @puck.map(picked => Pull(pointer, picked, place))
@@ -105,16 +114,23 @@ pub fn drag(pointer: Int, place: Vector) {
 }
 
 pub fn release(pointer: Int) {
+  @fingers.swap_remove(pointer)
   if @pull?.pointer.id != pointer { return }
   if @pull?.shot() is none { let_go() } else { shoot() }
 }
 
+pub fn interrupt(pointer: Int) {
+  let_go()
+  release(pointer)
+}
+
 pub fn let_go() { @pull = none }
 
-// A button that's released in another window is never reported.
+// A button or a finger that's released in another window is never reported.
 task let_go_on_blur {
   loop {
     await Window.wait_for(["blur"])
     let_go()
+    @fingers.clear()
   }
 }

@@ -87,15 +87,12 @@ test "a pass drops a pull, so letting go doesn't shoot for the rival" with test_
   expect tab.texts(css("ol li > *")) == ["1. Red", "Passed."]
 }
 
-test "a second finger doesn't shoot, and nor does a touch that's interrupted" with test_tabs {
+test "a touch that's interrupted doesn't shoot" with test_tabs {
   tab = open_blank_tab()
   tab.add_touch_screen()
   tab.visit("/")
   tab.finger_down(board, 270.0, 510.0)
   tab.finger_move(board, 270.0, 563.7)
-  tab.finger_down(board, 510.0, 510.0, finger: 2)
-  tab.finger_move(board, 360.0, 360.0, finger: 2)
-  tab.finger_up(finger: 2)
   expect tab.texts(css(".sling")) == ["20"]
   tab.cancel_touch()
   expect_no_shot(tab)

@@ -29,7 +29,7 @@ pub view Board() {
     on.pointerdown={press(event)}
     on.pointermove={aim.drag(event.id, place_of(event))}
     on.pointerup={aim.release(event.id)}
-    on.pointercancel={aim.let_go()}
+    on.pointercancel={aim.interrupt(event.id)}
     on.contextmenu={hear_call_for_menu(event)}
   >
     <Paints/>
@@ -71,7 +71,7 @@ fn pointer_of(event: PointerEvent) -> Pointer {
 // A mouse that's pulling sends no second press for its right button, only this. A finger or a pen
 // sends it just by resting, and its pull goes on.
 fn hear_call_for_menu(event: PointerEvent) {
-  if aim.pull is not none or event.touch { event.prevent_default() }
+  if aim.is_floor_held or event.touch { event.prevent_default() }
   if aim.pull?.pointer.device == :mouse { aim.let_go() }
 }
 
