@@ -87,8 +87,27 @@ async function longPress() {
   assert.doesNotMatch(await tab.status(), /^Red to shoot/, "a finger that rests can't shoot")
 }
 
+// A page that's been zoomed by a pinch scrolls without any element's box changing.
+async function scrollWhileZoomed() {
+  const tab = await open(1280, 800, false)
+  await tab.send("Emulation.setPageScaleFactor", { pageScaleFactor: 1.3 })
+  await tab.read(`addEventListener("pointerup", () => window.isLifted = true)`)
+  const { x, y } = await tab.middleOf(4, 8)
+  const mouse = (type, more) =>
+    tab.send("Input.dispatchMouseEvent", { type, x, y, button: "left", clickCount: 1, ...more })
+
+  await mouse("mousePressed")
+  await mouse("mouseWheel", { deltaX: 0, deltaY: 100 })
+  await tab.until("visualViewport.offsetTop > 60")
+  await mouse("mouseMoved", { x: x + 1 })
+  await mouse("mouseReleased", { x: x + 1 })
+  await tab.until("window.isLifted")
+  assert.match(await tab.status(), /^Red to shoot/, "a click shoots if a zoomed page scrolls")
+}
+
 try {
   await longPress()
+  await scrollWhileZoomed()
 } finally {
   await new Promise(resolve => chromium.on("exit", resolve).kill())
   server.close()

@@ -330,3 +330,31 @@ test "the floor takes a pull again after a pinch that's interrupted, or ends ben
   Hand.finger.press(tab, 2.5, 8.5)
   expect_pull_shoots(tab, 2.5, 8.5)
 }
+
+// Where a place on the floor is in the window, in pixels.
+fn pixel_of(tab: BrowserTab, place: Vector) -> Vector {
+  box = tab.bounding_box(board)
+  in_units = place * 60.0 + Vector { x: 18.0, y: 18.0 }
+  Vector { x: box.x, y: box.y } + in_units * (box.width / 696.0)
+}
+
+// Drags to a pixel of the window, wherever the floor now is.
+fn Hand.move_to_pixel(self, tab: BrowserTab, pixel: Vector) {
+  corner = pixel_of(tab, Vector {})
+  place = (pixel - corner) / (pixel_of(tab, Vector { x: 1.0 }) - corner).x
+  @move_to(tab, place.x, place.y)
+}
+
+test "a click only picks a puck, though the page scrolls during it" with test_tabs {
+  tab = open_game()
+  tab.resize(800, 950)
+  Hand.mouse.press(tab, 4.5, 8.5)
+  pressed = pixel_of(tab, Vector { x: 4.5, y: 8.5 })
+  tab.scroll_by(css(".puck[data-id='1'] .cap"), 0.0, 100.0)
+  wait(1s)
+  expect (pressed - pixel_of(tab, Vector { x: 4.5, y: 8.5 })).y.round() == 100.0
+  Hand.mouse.move_to_pixel(tab, pressed + Vector { x: 1.0 })
+  tab.pointer_up()
+  expect_red_still_to_shoot(tab)
+  expect tab.attribute("Puck 2", "aria-pressed") == "true"
+}
