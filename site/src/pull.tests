@@ -358,3 +358,40 @@ test "a click only picks a puck, though the page scrolls during it" with test_ta
   expect_red_still_to_shoot(tab)
   expect tab.attribute("Puck 2", "aria-pressed") == "true"
 }
+
+type Disturbance = scroll | resize
+
+test "however the floor moves beneath a press, it gives the shot that it had or none"
+    with test_tabs {
+  set_time_limit(120s)
+  (hand, disturbance) = (each(Hand.all), each(Disturbance.all))
+  var rng = random.new(Int(hand) * 2 + Int(disturbance))
+  tab = open_game_for(hand)
+  tab.set_frame_rate(4)
+  for is_click in [true, false, true, false] {
+    tab.resize(rng.between(500, 800), 850)
+    tab.press_in(board, "home")
+    wait(1s)
+    start = Vector { x: F64(rng.between(1, 4)) * 2.0 + 0.5, y: 8.5 }
+    end = start + Vector.heading(rng.below(360)) * if is_click { 0.2 } else { 1.5 }
+    hand.press(tab, start.x, start.y)
+    hand.move_to(tab, end.x, end.y)
+    (pixel, before) = (pixel_of(tab, end), aim_shown(tab))
+    expect (tab.count(css(".sling .band")) == 0) == is_click
+
+    match disturbance {
+      :scroll => tab.press("pagedown")
+      :resize => tab.resize(rng.between(900, 1300), rng.between(500, 800))
+    }
+
+    wait(1s)
+    expect (pixel_of(tab, end) - pixel).length() > 20.0
+
+    // The pointer slips by a pixel, and comes back.
+    for slip in [1.0, 0.0] { hand.move_to_pixel(tab, pixel + Vector { x: slip }) }
+    expect aim_shown(tab) == before or tab.count(css(".sling")) == 0
+    if not is_click { tab.press("escape") }
+    hand.lift(tab)
+    expect_red_still_to_shoot(tab)
+  }
+}
