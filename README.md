@@ -70,6 +70,9 @@ The owner has settled these.
   the same shot as the mouse's. Escape and the mouse's right button call a pull off.
 - **A pinch never shoots.** Two fingers on the floor at once call a pull off, and no other can begin
   until every finger has lifted. The floor doesn't zoom.
+- **A scroll or a resize never makes a shot, or changes one.** If the floor moves beneath a press, the
+  pull is called off at the pointer's next move. The puck that it picked stays picked, and a finger
+  doesn't press a "Shoot" or a "Pass" that has come beneath it.
 - **The computer takes the shot that it shows,** once, through any reloads and in any tab. Its luck
   is drawn afresh and saved with each shot and each new game, and it thinks from that alone. If
   storage is full or can't be used, the game goes on, and a reload goes back to what was last saved.

@@ -1,5 +1,5 @@
 // The shot that a player is lining up.
-import ./pull { Pointer, Pull }
+import ./pull { Frame, Pointer, Pull }
 import ./rules/first_aim { made_safe, toward_rival }
 import ./rules/forecast { Forecast }
 import ./rules/puck { Puck }
@@ -16,7 +16,7 @@ var chosen: Shot? = none
 pub var pull: Pull? = none
 
 // The fingers that are on the floor, whoever's turn it was when they landed.
-var fingers = Set<Int>()
+pub var fingers = Set<Int>()
 
 pub live is_floor_held = @pull is not none or not @fingers.is_empty()
 
@@ -98,7 +98,7 @@ pub fn reset() {
   @pull = none
 }
 
-pub fn grab(pointer: Pointer, place: Vector) {
+pub fn grab(pointer: Pointer, frame: Frame, place: Vector) {
   was_held = @is_floor_held
   if pointer.device == :finger { @fingers.add(pointer.id) }
   if @fingers.size > 1 { let_go() }
@@ -106,10 +106,13 @@ pub fn grab(pointer: Pointer, place: Vector) {
 
   nearest = @own_pucks.min_by(own => (own.position - place).length()) else return
   if (nearest.position - place).length() < reach { pick(nearest) }
-  @pull = @puck.map(picked => Pull(pointer, picked, place))
+  @pull = @puck.map(picked => Pull(pointer, frame, picked, place))
 }
 
-pub fn drag(pointer: Int, place: Vector) {
+// If the floor has moved since the press, the pointer would seem to have, so the pull is called
+// off.
+pub fn drag(pointer: Int, frame: Frame, place: Vector) {
+  if @pull is some(pull) and not pull.frame.matches(frame) { let_go() }
   if edit @pull is some(pull) and pull.pointer.id == pointer { pull.move_to(place) }
 }
 

@@ -5,6 +5,7 @@ import ./panel/controls { Controls }
 import ./panel/history { History }
 import ./panel/scoreboard { Scoreboard }
 import ./panel/toolbar { Toolbar }
+import ./presses
 import ./rules/puck { Team }
 import ./saves
 import ./session
@@ -20,6 +21,7 @@ view Page() {
     class.over={session.round.is_over()}
     data-team={leading_team().name}
     on.keydown={keys.press(event, keys.page_commands)}
+    on.pointerdown={presses.begin(event)}
   >
     <header><h1>"The Hole " <span>"Keeps Growing"</span></h1></header>
     <Scoreboard/>

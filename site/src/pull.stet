@@ -13,8 +13,20 @@ const click_radius = 0.5
 pub type Device = mouse | finger | pen
 pub data Pointer { id: Int, device: Device }
 
+// Where the floor is in the window, in pixels. The window's height is part of that, since a change
+// in it can move the whole page on the screen.
+pub data Frame { corner: Vector, width: F64, window_height: F64 }
+
+// The corner is found by a subtraction, so it can be off by a rounding error.
+pub fn Frame.matches(self, other: Frame) -> Bool {
+  (@corner - other.corner).length() < 0.01
+    and @width == other.width
+    and @window_height == other.window_height
+}
+
 pub type Pull {
   pub readonly pointer: Pointer,
+  pub readonly frame: Frame,
   pub readonly anchor: Vector,
   puck: Puck,
   start: Vector,
@@ -24,10 +36,11 @@ pub type Pull {
 
 // A press away from the puck pulls from where it began, which leaves room to aim a puck that's
 // against the edge of the screen.
-pub fn Pull.new(pointer: Pointer, puck: Puck, place: Vector) -> Pull {
+pub fn Pull.new(pointer: Pointer, frame: Frame, puck: Puck, place: Vector) -> Pull {
   is_on_puck = (place - puck.position).length() < slack * 0.8
   Pull {
     pointer,
+    frame,
     anchor: if is_on_puck { puck.position } else { place },
     puck,
     start: place,
@@ -57,9 +70,15 @@ pub fn Pull.shot(self) -> Shot? {
 }
 
 // Wherever a press lands, and however it wanders within half a tile of there, it's no shot.
-pub proof fn a_click_never_shoots(pointer: Pointer, puck: Puck, start: Vector, path: [Vector]) {
+pub proof fn a_click_never_shoots(
+  pointer: Pointer,
+  frame: Frame,
+  puck: Puck,
+  start: Vector,
+  path: [Vector],
+) {
   require every place in path { (place - start).length() < 0.5 }
-  claim dragged(Pull(pointer, puck, start), path).shot() is none
+  claim dragged(Pull(pointer, frame, puck, start), path).shot() is none
 }
 
 spec fn dragged(pressed: Pull, path: [Vector]) -> Pull {

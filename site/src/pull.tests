@@ -381,7 +381,7 @@ test "however the floor moves beneath a press, it gives the shot that it had or 
 
     match disturbance {
       :scroll => tab.press("pagedown")
-      :resize => tab.resize(rng.between(900, 1300), rng.between(500, 800))
+      :resize => tab.resize(rng.between(1600, 1900), rng.between(900, 1150))
     }
 
     wait(1s)

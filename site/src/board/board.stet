@@ -9,7 +9,7 @@ import ./guide { Guide, Stripes }
 import ./omens { Count, MarkedTiles }
 import ./pucks { Halo, Piece }
 import ./room { Depths, Paints, Wall }
-import ./scale { picture_size, place_of, wall_width }
+import ./scale { frame_of, picture_size, place_of, wall_width }
 import ./sling { Sling }
 import ./tiles { Tiles }
 import ./wreckage { Falling, Marks }
@@ -27,7 +27,7 @@ pub view Board() {
     class.shaking={session.is_tremor}
     on.keydown={keys.press(event, keys.floor_commands)}
     on.pointerdown={press(event)}
-    on.pointermove={aim.drag(event.id, place_of(event))}
+    on.pointermove={aim.drag(event.id, frame_of(event), place_of(event))}
     on.pointerup={aim.release(event.id)}
     on.pointercancel={aim.interrupt(event.id)}
     on.contextmenu={hear_call_for_menu(event)}
@@ -57,7 +57,10 @@ const main_button = 0
 const right_button = 2
 
 fn press(event: PointerEvent) {
-  if event.button == main_button { aim.grab(pointer_of(event), place_of(event)) }
+  if event.button == main_button {
+    aim.grab(pointer_of(event), frame_of(event), place_of(event))
+  }
+
   if event.button == right_button { aim.let_go() }
 }
 

@@ -1,6 +1,7 @@
 // Sliders for lining up a shot exactly.
 import ../aim
 import ../board/pucks { Spots }
+import ../presses
 import ../rules/slide { full_power, least_power }
 import ../session
 
@@ -46,9 +47,13 @@ pub view Controls() {
     />
     <span class="figure">"{@power}%"</span>
     <div class="moves">
-      <button class="shoot" on.click={shoot()}>"Shoot"</button>
+      <button class="shoot" on.click={if presses.is_meant(event) { shoot() }}>
+        "Shoot"
+      </button>
       if session.round.setup is :duel(_) {
-        <button class="pass" on.click={aim.pass()}>"Pass"</button>
+        <button class="pass" on.click={if presses.is_meant(event) { aim.pass() }}>
+          "Pass"
+        </button>
       }
     </div>
   </fieldset>
