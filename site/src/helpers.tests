@@ -18,12 +18,12 @@ pub fn open_game(
   tab
 }
 
-pub fn open_game_on_phone(width: Int, height: Int) -> BrowserTab {
+pub fn open_game_on_phone(width: Int, height: Int, has_tremors: Bool = true) -> BrowserTab {
   tab = open_blank_tab()
   tab.add_touch_screen()
   tab.resize(width, height)
   tab.visit("/")
-  start_game(tab)
+  start_game(tab, has_tremors: has_tremors)
   tab
 }
 

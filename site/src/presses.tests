@@ -1,3 +1,4 @@
+import random
 import test_tabs { BoundingBox, BrowserTab, css, wait }
 import ./helpers { open_game_on_phone }
 import ./rules/vector { Vector }
@@ -5,6 +6,8 @@ import ./rules/vector { Vector }
 with test_tabs
 
 const page = css("html")
+const board = css("#board")
+const moves = ["Shoot", "Pass"]
 
 // In pixels from the window's corner.
 fn middle_of(tab: BrowserTab, target: Str) -> Vector {
@@ -33,8 +36,8 @@ fn turns_taken(tab: BrowserTab) -> Int {
   tab.count(css("ol li"))
 }
 
-fn open_quick_game(width: Int = 1280, height: Int = 800) -> BrowserTab {
-  tab = open_game_on_phone(width, height)
+fn open_quick_game(width: Int = 1280, height: Int = 800, has_tremors: Bool = true) -> BrowserTab {
+  tab = open_game_on_phone(width, height, has_tremors: has_tremors)
   tab.set_frame_rate(5)
   wait(1s)
   tab
@@ -79,4 +82,89 @@ test "the arrow keys turn the next aim after a double click on Pass or Shoot" {
   expect (tab.stored(:local, "the-hole-keeps-growing") else "").contains(saved)
   tab.press("right")
   expect tab.value("Direction") == "181"
+}
+
+test "a press on Shoot or Pass counts exactly if it began between turns, however long it's held" {
+  set_time_limit(120s)
+  hand = each(Hand.all)
+  var rng = random.new(Int(hand)), turns = 0, dropped = 0
+  tab = open_quick_game(has_tremors: false)
+  for _ in 0..8 {
+    tab.type("Power", "5")
+    (first, second) = (moves[rng.below(2)], middle_of(tab, moves[rng.below(2)]))
+    hand.hold(tab, middle_of(tab, first))
+    wait(100ms * rng.between(1, 12))
+    is_between_turns = tab.is_enabled("Shoot")
+    hand.hold(tab, second, time: 300ms * rng.below(8))
+    if is_between_turns { turns += 2 } else { (turns, dropped) = (turns + 1, dropped + 1) }
+    expect turns_taken(tab) == turns and tab.is_focused(board)
+  }
+
+  expect 2 <= dropped <= 6
+}
+
+test "however a click or tap closes a dialog, Shoot and Pass wait 0.7 seconds and no longer" {
+  set_time_limit(120s)
+  (opener, closer) = each(
+    ("New game", "Start"),
+    ("New game", "Cancel"),
+    ("Trick shots", "Close"),
+    ("Trick shots", css("dialog b", text: "The Neck")),
+    ("How to play", "Got it"),
+    ("How to play", "outside"),
+  )
+
+  var rng = random.new(closer.size)
+  tab = open_quick_game()
+  for (gap, turns) in [(50ms * rng.below(13), 0), (690ms, 0), (710ms, 1)] {
+    hand = Hand.all[rng.below(2)]
+    tab.click(opener)
+    wait(1s)
+    if closer == "outside" {
+      tab.point_at(css("dialog"), -20.0, 100.0)
+      tab.pointer_down()
+      tab.pointer_up()
+    } else if hand == :finger {
+      tab.tap(closer)
+    } else {
+      tab.click(closer)
+    }
+
+    wait(gap)
+    button = if tab.is_visible("Pass") { moves[rng.below(2)] } else { "Shoot" }
+    hand.hold(tab, middle_of(tab, button), time: 300ms * rng.below(5))
+    expect turns_taken(tab) == turns
+  }
+}
+
+test "neither button waits after a key closes a dialog, and no key waits at all" {
+  set_time_limit(120s)
+  tab = open_quick_game()
+  for key in ["enter", "escape"] {
+    tab.click("New game")
+    tab.click("A friend")
+    tab.press_in("Start", key)
+    tab.click("Pass")
+    wait(1s)
+  }
+
+  expect turns_taken(tab) == 2
+  tab.click("New game")
+  tab.click("Start")
+  tab.press_in("Pass", "enter")
+  expect turns_taken(tab) == 1
+}
+
+test "wherever the second half of a double click on Start lands, the floor keeps its keys" {
+  set_time_limit(120s)
+  tab = open_quick_game()
+  for (width, height) in [
+    (1280, 800), (1000, 600), (800, 950), (390, 620), (390, 800), (667, 375),
+  ] {
+    tab.resize(width, height)
+    tab.click("New game")
+    wait(1s)
+    tab.double_click("Start")
+    expect turns_taken(tab) == 0 and tab.is_focused(board)
+  }
 }
