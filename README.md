@@ -73,6 +73,10 @@ The owner has settled these.
 - **A scroll or a resize never makes a shot, or changes one.** If the floor moves beneath a press, the
   pull is called off at the pointer's next move. The puck that it picked stays picked, and a finger
   doesn't press a "Shoot" or a "Pass" that has come beneath it.
+- **A press on "Shoot" or "Pass" does nothing, however long it's held, if it begins while a turn plays
+  out, or within 0.7 seconds of a click or tap that closed a dialog.** A later press counts, since
+  nobody can tell a slow double click from two clicks. So a double click takes one turn at most only
+  within that limit. It leaves the floor's keys working, as a single click does.
 - **The computer takes the shot that it shows,** once, through any reloads and in any tab. Its luck
   is drawn afresh and saved with each shot and each new game, and it thinks from that alone. If
   storage is full or can't be used, the game goes on, and a reload goes back to what was last saved.
@@ -101,6 +105,8 @@ Where the brief was silent, I decided these.
   one is lost, the rest are counted from one again.
 - **A pass takes 0.7 seconds,** in which nobody can shoot or pass. That's what drops the second half
   of a double click.
+- **Keys don't wait after a dialog,** and the buttons don't wait after a key has closed one. A pen may
+  rest as a finger does. A finger that's beside the floor is no part of a pinch.
 - **P works wherever the focus is,** except in a dialog. The other keys need it on the floor.
 - **A trick shot** is an extra, with its own floor and number of pucks, and allows one shot.
 - **A saved game keeps its position.** It's replayed from its shots. A shot that was saved before
@@ -211,6 +217,7 @@ live region, and hasn't been tried with a screen reader.
 | rules/ | The game, with no vars or views. Start at floor.stet and game.stet. The lemmas are in proofs/ |
 | session, playback, scene | The game in progress, and how a shot is shown |
 | aim, pull, keys | Lining up a shot, or passing |
+| presses | Which presses on "Shoot" and "Pass" count |
 | saves, sound | What the browser keeps, and what it plays |
 | board/, panel/, dialogs/, ending | The views, each with its style sheet |
 

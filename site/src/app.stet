@@ -22,6 +22,8 @@ view Page() {
     data-team={leading_team().name}
     on.keydown={keys.press(event, keys.page_commands)}
     on.pointerdown={presses.begin(event)}
+    on.pointerup={presses.end(event)}
+    on.mousedown={presses.keep_floors_focus(event)}
   >
     <header><h1>"The Hole " <span>"Keeps Growing"</span></h1></header>
     <Scoreboard/>

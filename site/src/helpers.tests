@@ -1,5 +1,5 @@
 // Ways for page tests to start a game, take a shot and read the floor.
-import test_tabs { BrowserTab, becomes_true, css, open_blank_tab, open_tab }
+import test_tabs { BrowserTab, becomes_true, css, open_blank_tab, open_tab, wait }
 
 // Sound needs a real browser, which is far slower than the simulated one, so most tests go without.
 pub fn open_page() -> BrowserTab {
@@ -36,7 +36,11 @@ pub fn start_game(
   for button in ["New game", rival, floor] { tab.click(button) }
   if tab.is_checked("Tremors") != has_tremors { tab.click("Tremors") }
   tab.click("Start")
+  wait_after_dialog()
 }
+
+// Shoot and Pass take no press for 0.7 seconds after a click has closed a dialog.
+pub fn wait_after_dialog() { wait(710ms) }
 
 // What one row of the floor shows, with a dot for each gap.
 pub fn row(tab: BrowserTab, number: Int) -> Text {
@@ -99,5 +103,6 @@ pub fn open_trick(name: Str) -> BrowserTab {
   tab = open_page()
   tab.click("Trick shots")
   tab.click(css("dialog b", text: name))
+  wait_after_dialog()
   tab
 }

@@ -5,7 +5,7 @@ import ./rules/vector { Vector }
 
 with test_tabs
 
-const page = css("html")
+const whole_page = css("html")
 const board = css("#board")
 const moves = ["Shoot", "Pass"]
 
@@ -19,11 +19,11 @@ type Hand = mouse | finger
 
 // Presses whatever is at that spot of the window, even if it's disabled.
 fn Hand.hold(self, tab: BrowserTab, spot: Vector, time: Duration = 0s) {
-  box = tab.bounding_box(page)
+  box = tab.bounding_box(whole_page)
   if self == :finger {
-    tab.finger_down(page, spot.x - box.x, spot.y - box.y)
+    tab.finger_down(whole_page, spot.x - box.x, spot.y - box.y)
   } else {
-    tab.point_at(page, spot.x - box.x, spot.y - box.y)
+    tab.point_at(whole_page, spot.x - box.x, spot.y - box.y)
     tab.pointer_down()
   }
 
@@ -39,7 +39,6 @@ fn turns_taken(tab: BrowserTab) -> Int {
 fn open_quick_game(width: Int = 1280, height: Int = 800, has_tremors: Bool = true) -> BrowserTab {
   tab = open_game_on_phone(width, height, has_tremors: has_tremors)
   tab.set_frame_rate(5)
-  wait(1s)
   tab
 }
 

@@ -1,6 +1,6 @@
 import random
 import test_tabs { BrowserTab, becomes_true, css, role, wait }
-import ./helpers { line_up, open_game, open_page, row, start_game, strike }
+import ./helpers { line_up, open_game, open_page, row, start_game, strike, wait_after_dialog }
 import ./rules/arena { Arena }
 import ./rules/game { Game }
 
@@ -69,6 +69,7 @@ test "the dialog warns of a game under way, and Cancel leaves it alone" {
   tab.click("New game")
   expect not tab.is_visible("This ends the game that you're playing.")
   tab.click("Cancel")
+  wait_after_dialog()
   strike(tab, 1, 270, 10)
   wait(2s)
   tab.click("New game")

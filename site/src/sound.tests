@@ -1,5 +1,5 @@
 import test_tabs { css, open_tab, wait }
-import ./helpers { latest_report, open_before_tremor, play_out, strike }
+import ./helpers { latest_report, open_before_tremor, play_out, strike, wait_after_dialog }
 
 test "a real browser accepts the sounds of a whole shot" with test_tabs {
   set_time_limit(120s)
@@ -7,6 +7,7 @@ test "a real browser accepts the sounds of a whole shot" with test_tabs {
   tab.set_frame_rate(10)
   tab.click("Trick shots")
   tab.click(css("dialog b", text: "Borrowed Puck"))
+  wait_after_dialog()
   strike(tab, 1, 38, 100)
   wait(6s)
   expect tab.is_visible("Solved!") and tab.browser_messages().is_empty()

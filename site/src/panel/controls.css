@@ -13,6 +13,10 @@
 }
 
 .controls:disabled { opacity: 0.5 }
+
+/* A press on a disabled control would take the focus, and send no mousedown to stop it by. */
+.controls :disabled { pointer-events: none }
+
 .segmented { display: flex; grid-column: span 2; min-height: 2rem }
 .segmented button { flex: 1; padding: 0 }
 svg { flex: none; width: 1.6rem; height: 1.6rem }

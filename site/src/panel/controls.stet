@@ -46,7 +46,12 @@ pub view Controls() {
       on.input={aim.set_power(value)}
     />
     <span class="figure">"{@power}%"</span>
-    <div class="moves">
+    // A press that does nothing doesn't take the focus either.
+    <div
+      class="moves"
+      role="presentation"
+      on.mousedown={if not presses.is_meant(event) { event.prevent_default() }}
+    >
       <button class="shoot" on.click={if presses.is_meant(event) { shoot() }}>
         "Shoot"
       </button>

@@ -3,6 +3,7 @@ import icons { Icon }
 import ../dialogs/help { Help }
 import ../dialogs/new_game { NewGame }
 import ../dialogs/tricks { Tricks }
+import ../presses
 import ../saves
 import ../sound
 
@@ -10,6 +11,11 @@ type Opened = nothing | new_game | tricks | help
 
 pub view Toolbar() {
   var opened = Opened.nothing
+
+  fn close() {
+    @opened = :nothing
+    presses.note_dialog_closed()
+  }
 
   <nav class="toolbar" aria-label="Game">
     <button on.click={@opened = :new_game}><Icon name={icons.plus}/>"New game"</button>
@@ -29,8 +35,8 @@ pub view Toolbar() {
   </nav>
   match @opened {
     :nothing => {}
-    :new_game => <NewGame on.close={@opened = :nothing}/>
-    :tricks => <Tricks on.close={@opened = :nothing}/>
-    :help => <Help on.close={@opened = :nothing}/>
+    :new_game => <NewGame on.close={close()}/>
+    :tricks => <Tricks on.close={close()}/>
+    :help => <Help on.close={close()}/>
   }
 }
