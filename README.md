@@ -80,9 +80,10 @@ The owner has settled these.
 - **The computer takes the shot that it shows,** once, through any reloads and in any tab. Its luck
   is drawn afresh and saved with each shot and each new game, and it thinks from that alone. If
   storage is full or can't be used, the game goes on, and a reload goes back to what was last saved.
-- **Every number can be read before the first shot.** The hint for a newcomer keeps to the lines
-  between the tiles, clear of every number and puck. The guide writes a number again where its marks
-  would hide one. A pull's own band can still cover one, for as long as it's held.
+- **Every number can be read between shots,** on its tile or on a puck that stands there. It's written
+  again on top wherever another puck, the picked puck's ring or the guide would hide it. The hint for
+  a newcomer keeps to the lines between the tiles, clear of every number and puck. A pull's own band
+  can still cover one, for as long as it's held.
 - **The whole floor can be seen after the last shot.** The card with the result is above the
   controls, and covers nothing.
 - **A pass counts toward a tremor,** so the bound of 80 shots stands.

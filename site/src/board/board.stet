@@ -6,6 +6,7 @@ import ../rules/puck { Puck }
 import ../session
 import ./coach { Coach }
 import ./guide { Guide, Stripes }
+import ./numbers { CoveredNumbers }
 import ./omens { Count, MarkedTiles }
 import ./pucks { Halo, Piece }
 import ./room { Depths, Paints, Wall }
@@ -46,6 +47,7 @@ pub view Board() {
     for puck in session.scene.pucks {
       <Piece puck={puck} strength={session.scene.floor.tiles[puck.cell()]} spots={spots_on(puck)}/>
     }
+    if session.scene.streaks.is_empty() { <CoveredNumbers scene={session.scene}/> }
     if aim.is_untouched and aim.puck is some(picked) and picked.team == :red {
       <Coach puck={picked}/>
     }

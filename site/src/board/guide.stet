@@ -39,7 +39,7 @@ pub view Guide(forecast: Forecast, floor: Floor) {
   <Number cell={cell_under(forecast.end)} floor={floor}/>
 }
 
-view Number(cell: Cell, floor: Floor) {
+pub view Number(cell: Cell, floor: Floor) {
   if floor.tiles[cell] is some(strength) {
     <text y="8" transform={moved_to_cell(cell)}>"{strength}"</text>
   }

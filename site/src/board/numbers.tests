@@ -25,14 +25,22 @@ test "the ring around the picked puck doesn't hide the next tile's 3" {
   expect tab.texts(css(".up strong")) == ["Gold"]
   expect tab.attribute("Puck 1", "aria-pressed") == "true"
   expect tab.texts(css(".puck[data-id='4']")) == ["4"]
+  rewritten = css("{on_top}[transform='translate(210.0 90.0)']")
   for (width, height) in [(1280, 800), (390, 800)] {
     tab.resize(width, height)
     beneath = tab.bounding_box(css(".tile[data-cell='{cell_at(3, 1)}'] text"))
     expect tab.bounding_box(css(".halo:not(.pulse)")).overlaps(beneath)
-    rewritten = css("{on_top}[transform='translate(210.0 90.0)']")
     expect tab.texts(rewritten) == ["3"]
     expect (middle_of(tab.bounding_box(rewritten)) - middle_of(beneath)).length() < 1.0
   }
+
+  // The 3 gives way to the power that's written on a band's grip.
+  tab.point_at(css("#board"), 210.0, 60.0)
+  tab.pointer_down()
+  tab.point_at(css("#board"), 210.0, 100.0)
+  expect tab.count(css(".grip")) == 1 and tab.count(rewritten) == 0
+  tab.press("escape")
+  expect tab.texts(rewritten) == ["3"]
 }
 
 fn boxes_of(tab: BrowserTab, selector: Str) -> List<BoundingBox> {
