@@ -5,7 +5,7 @@ neck that holds up their ground. Play a friend or the computer on one of four fl
 trick shots.
 
     stet run --watch    # serves it at http://127.0.0.1:8080, and needs Node 22.15 or later
-    stet test
+    stet test --scripts
     stet prove
 
 Pull a puck back and let go, with a mouse or a finger. You can also use the sliders, or the arrow
@@ -48,7 +48,7 @@ In a duel, a player can pass, by the "Pass" button or the P key.
 - **So a pass takes one from the count, and at 1 it brings the tremor.** That's the one pass that
   doesn't leave the floor as it was, and it can cost pucks or end the game. Otherwise two players
   could pass forever, and a duel with tremors has to be over within 80 shots.
-- **A double click, a double tap or a held key passes once.**
+- **A double click, a double tap or a held key passes once,** within the limit that's given below.
 
 The owner has settled these.
 
@@ -161,7 +161,8 @@ Aiming, and the computer:
 - A duel's first aim is changed only if the guide shows its puck falling. If the guide shows no fall
   for some direction at 5%, it shows none for the first aim. That doesn't make the aim safe: the
   guide stops at the first hit, and the puck can still be lost after that.
-- A press that stays within half a tile of where it began gives no shot, wherever it lands.
+- A press that stays within half a tile of where it began on the floor gives no shot, wherever it
+  lands. That a pinch, a scroll or a resize gives none is only tested.
 - The computer's turns are exactly Gold's, in a duel against it, and any shot that it chooses is
   allowed.
 - New luck is drawn only as the game is saved, apart from the sounds' pitches.
@@ -197,6 +198,11 @@ Where the proofs stop:
   A release that changes how it thinks would change an aim that was showing at the time.
 - How well the computer plays, that it reckons with tremors, and how a report splits a shot's tiles
   into crumbled and cut off.
+- That only a press that's meant takes a turn. The tests draw rests, the comings and goings of three
+  fingers, scrolls and resizes beneath a press, and second presses on "Shoot" and "Pass" with their
+  gaps and holds. test/gestures.mjs makes a true long press in Chromium, and scrolls a page that's
+  zoomed. Touch has only been simulated, and a pen hasn't been tried.
+- That every number can be read between the shots of drawn games, with each puck picked.
 - All that the page draws and does, including clicks that slip, interrupted pulls, held keys, a
   double click or tap on "Pass", a new game in mid-shot, reloads, damaged saves, several tabs at
   once, forty shapes of window, and what the hint, the guide, the count, the marks and the ending
