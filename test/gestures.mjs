@@ -14,7 +14,7 @@ const server = http.createServer((request, response) => {
   if (!fs.existsSync(file)) return response.writeHead(404).end()
   response.writeHead(200, { "content-type": types[path.extname(file)] ?? "text/plain" })
   response.end(fs.readFileSync(file))
-}).listen(process.env.PORT, "127.0.0.1")
+}).listen(0, "127.0.0.1")
 
 // Chromium's sandbox won't start as root, and it's only shown this site. It ends with its pipe.
 const profile = fs.mkdtempSync(path.join(os.tmpdir(), "gestures-"))
@@ -53,7 +53,7 @@ async function open(width, height, mobile) {
   const until = async condition => { while (!await read(condition)) await sleep(50) }
 
   await send("Emulation.setDeviceMetricsOverride", { width, height, mobile, deviceScaleFactor: 1 })
-  await send("Page.navigate", { url: `http://127.0.0.1:${process.env.PORT}/` })
+  await send("Page.navigate", { url: `http://127.0.0.1:${server.address().port}/` })
   await until(`document.querySelector("#board.ready") != null`)
   return {
     send,
