@@ -1,5 +1,5 @@
 import test_tabs { becomes_true, css, open_tab, role, wait }
-import ./helpers { line_up, open_game, open_page, place_of, row, strike }
+import ./helpers { line_up, open_game, open_page, row, strike, tile_of }
 
 with test_tabs
 
@@ -12,7 +12,7 @@ test "the page opens on a floor with one hole, and four pucks each" {
   corners = ["300.0 300.0", "360.0 300.0", "360.0 360.0", "300.0 360.0"]
   edges = [0, 3, 1, 2].map(i => "M{corners[i]}L{corners[(i + 1) % 4]}")
   expect tab.attribute(css(".rim.glow"), "d") == edges.join("")
-  expect place_of(tab, 0) == (2, 8) and place_of(tab, 4) == (8, 2)
+  expect tile_of(tab, 0) == (2, 8) and tile_of(tab, 4) == (8, 2)
 }
 
 test "a shot takes one from each tile that it crosses" {
@@ -20,7 +20,7 @@ test "a shot takes one from each tile that it crosses" {
   expect row(tab, 8) == "43332223334"
   strike(tab, 1, 270, 10)
   wait(2s)
-  expect row(tab, 8) == "42232223334" and place_of(tab, 0) == (0, 8)
+  expect row(tab, 8) == "42232223334" and tile_of(tab, 0) == (0, 8)
   expect tab.texts(css(".puck[data-id='0']")) == ["4"]
 }
 
@@ -32,14 +32,14 @@ test "the rim stands while the puck slides, and then the crack runs back along i
   expect tab.is_disabled("Shoot")
   wait(2s)
   expect row(tab, 5) == "3222..22223" and row(tab, 8) == "4333.223334"
-  expect place_of(tab, 1) == (4, 4) and tab.is_enabled("Shoot")
+  expect tile_of(tab, 1) == (4, 4) and tab.is_enabled("Shoot")
 }
 
 test "a puck's cap shows the wear that its own slide has done" {
   tab = open_game()
   strike(tab, 1, 270, 18)
-  expect becomes_true(2s, () => place_of(tab, 0) == (0, 8))
-  expect becomes_true(2s, () => place_of(tab, 0) == (1, 8))
+  expect becomes_true(2s, () => tile_of(tab, 0) == (0, 8))
+  expect becomes_true(2s, () => tile_of(tab, 0) == (1, 8))
   expect tab.texts(css(".puck[data-id='0']")) == ["2"] and tab.is_disabled("Shoot")
 }
 

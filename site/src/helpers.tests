@@ -1,6 +1,9 @@
 // Ways for page tests to start a game, take a shot and read the floor.
 import test_tabs { BrowserTab, becomes_true, css, open_blank_tab, open_tab, wait }
 
+// Players' games are kept under this key, so the tests don't take it from the code.
+pub const save_key = "the-hole-keeps-growing"
+
 // Sound needs a real browser, which is far slower than the simulated one, so most tests go without.
 pub fn open_page() -> BrowserTab {
   tab = open_tab("/")
@@ -18,7 +21,8 @@ pub fn open_game(
   tab
 }
 
-pub fn open_game_on_phone(width: Int, height: Int, has_tremors: Bool = true) -> BrowserTab {
+// A game in a window of any size that has a touch screen. The mouse works there too.
+pub fn open_touch_game(width: Int, height: Int, has_tremors: Bool = true) -> BrowserTab {
   tab = open_blank_tab()
   tab.add_touch_screen()
   tab.resize(width, height)
@@ -52,8 +56,23 @@ pub fn row(tab: BrowserTab, number: Int) -> Text {
   marks
 }
 
+// The rows of a duel's floor, and then just where each puck is drawn.
+pub fn position_shown(tab: BrowserTab) -> List<Text> {
+  var lines = List.filled_by(11, number => row(tab, number))
+  for id in 0..8 {
+    puck = ".puck[data-id='{id}']"
+    if tab.count(css(puck)) == 0 { continue }
+    expect tab.attribute(css(puck), "data-team") == if id < 4 { "red" } else { "gold" }
+    place = tab.attribute(css(puck), "transform") else panic("a puck has no place")
+    is_standing = tab.count(css("#board > {puck} text")) == 1
+    lines.push("{if is_standing { "Puck" } else { "Falling puck" }} {id}: {place}")
+  }
+
+  lines
+}
+
 // The column and the row that a puck is drawn on.
-pub fn place_of(tab: BrowserTab, id: Int) -> (Int, Int) {
+pub fn tile_of(tab: BrowserTab, id: Int) -> (Int, Int) {
   transform = tab.attribute(css(".puck[data-id='{id}']"), "transform") else ""
   (x, y) = transform.replace("translate(", "").replace(")", "").cut(' ')
   (tile_at(x), tile_at(y else ""))

@@ -1,5 +1,5 @@
 import test_tabs { css, wait }
-import ./helpers { open_game, line_up, open_trick, place_of, strike }
+import ./helpers { line_up, open_game, open_trick, strike, tile_of }
 
 with test_tabs
 
@@ -9,7 +9,7 @@ test "a whole turn can be played by keyboard" {
   expect tab.texts(css(".figure")) == ["349°", "25%"]
   for key in ["shift+right", "right", "down", "space"] { tab.press(key) }
   wait(4s)
-  expect place_of(tab, 1) == (4, 4)
+  expect tile_of(tab, 1) == (4, 4)
 }
 
 test "the power stops at its ends, and the pucks go round" {

@@ -1,7 +1,7 @@
-import test_tabs { BrowserTab, becomes_true, css, open_blank_tab, role, wait }
+import test_tabs { BrowserTab, becomes_true, css, role, wait }
 import ./helpers {
-  count_shown, latest_report, line_up, open_before_tremor, open_game, open_page, open_trick,
-  play_out, row, start_game, strike,
+  count_shown, latest_report, line_up, open_before_tremor, open_game, open_page, open_touch_game,
+  open_trick, play_out, position_shown, row, save_key, start_game, strike,
 }
 
 with test_tabs
@@ -9,15 +9,6 @@ with test_tabs
 fn pass(tab: BrowserTab) {
   tab.click("Pass")
   wait(1s)
-}
-
-// Every tile's number, and just where each puck is drawn.
-fn floor_shown(tab: BrowserTab) -> List<Text> {
-  List.filled_by(11, number => row(tab, number)) + List.filled_by(
-    8,
-    id => tab.attribute(css(".puck[data-id='{id}']"), "transform")
-      else panic("a puck has no place"),
-  )
 }
 
 fn expect_one_pass(tab: BrowserTab) {
@@ -28,14 +19,15 @@ fn expect_one_pass(tab: BrowserTab) {
 
 test "a pass drops the aim and leaves the floor alone, also after a reload and in other tabs" {
   (tab, other) = (open_game(), open_page())
-  start = floor_shown(tab)
+  start = position_shown(tab)
+  expect start.count(line => line.starts_with("Puck")) == 8
   line_up(tab, 3, 342, 20)
   tab.click("Pass")
   expect tab.texts(role(:status)) == ["Red passes…"] and tab.is_focused(css("#board"))
   wait(1s)
   for each_tab in [tab, other, open_page(), tab] {
     expect_one_pass(each_tab)
-    expect floor_shown(each_tab) == start and each_tab.count(css(".tile")) == 120
+    expect position_shown(each_tab) == start and each_tab.count(css(".tile")) == 120
     expect each_tab.attribute("Puck 1", "aria-pressed") == "true"
     expect each_tab.texts(css(".figure")) == ["180°", "20%"]
     expect count_shown(each_tab) == "Tremor in 4 shots"
@@ -115,11 +107,7 @@ test "a held key passes once" {
 test "on a phone, Pass is a finger's size and clear of Shoot, and a double tap passes once" {
   set_time_limit(120s)
   (width, height, gap) = each((320, 568, 100ms), (390, 844, 500ms), (667, 375, 300ms))
-  tab = open_blank_tab()
-  tab.add_touch_screen()
-  tab.resize(width, height)
-  tab.visit("/")
-  start_game(tab)
+  tab = open_touch_game(width, height)
   (shoot, button) = (tab.bounding_box("Shoot"), tab.bounding_box("Pass"))
   expect min(button.width, button.height) >= 44.0 and button.x - (shoot.x + shoot.width) >= 12.0
   expect button.y == shoot.y and button.height == shoot.height
@@ -183,7 +171,7 @@ test "the computer answers a pass with the shot that it shows, and P can't pass 
   shown = "\"heading\":{tab.value("Direction")},\"power\":{tab.value("Power")},"
   tab.press("p")
   wait(15s)
-  expect (tab.stored(:local, "the-hole-keeps-growing") else "").contains(shown)
+  expect (tab.stored(:local, save_key) else "").contains(shown)
   expect tab.texts(css("ol b")) == ["2. Gold", "1. Red"] and not latest_report(tab).has("Passed.")
   expect tab.is_visible("Passed.") and tab.texts(css(".up strong")) == ["Red"]
 }

@@ -1,6 +1,6 @@
 import random
 import test_tabs { BoundingBox, BrowserTab, css, wait }
-import ./helpers { open_game_on_phone }
+import ./helpers { open_touch_game, save_key }
 import ./rules/vector { Vector }
 
 with test_tabs
@@ -37,7 +37,7 @@ fn turns_taken(tab: BrowserTab) -> Int {
 }
 
 fn open_quick_game(width: Int = 1280, height: Int = 800, has_tremors: Bool = true) -> BrowserTab {
-  tab = open_game_on_phone(width, height, has_tremors: has_tremors)
+  tab = open_touch_game(width, height, has_tremors: has_tremors)
   tab.set_frame_rate(5)
   tab
 }
@@ -78,7 +78,7 @@ test "the arrow keys turn the next aim after a double click on Pass or Shoot" {
   wait(150ms)
   Hand.mouse.hold(tab, spot)
   expect turns_taken(tab) == 1 and tab.value("Direction") == "180"
-  expect (tab.stored(:local, "the-hole-keeps-growing") else "").contains(saved)
+  expect (tab.stored(:local, save_key) else "").contains(saved)
   tab.press("right")
   expect tab.value("Direction") == "181"
 }

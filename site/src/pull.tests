@@ -1,6 +1,6 @@
 import random
 import test_tabs { BrowserTab, becomes_true, css, open_blank_tab, wait }
-import ./helpers { open_game, open_game_on_phone, place_of, row }
+import ./helpers { open_game, open_touch_game, row, tile_of }
 import ./rules/arena { Arena }
 
 const board = css("#board")
@@ -26,7 +26,7 @@ test "pulling a puck back and letting go shoots it the other way" with test_tabs
   expect tab.texts(css(".figure")) == ["0°", "20%"] and tab.texts(css(".sling")) == ["20"]
   tab.pointer_up()
   expect becomes_true(5s, () => tab.is_enabled("Shoot"))
-  expect place_of(tab, 1) == (4, 4) and tab.is_visible("4 tiles crumbled.")
+  expect tile_of(tab, 1) == (4, 4) and tab.is_visible("4 tiles crumbled.")
 }
 
 test "a pull from the open floor aims the puck that's picked, up to full power" with test_tabs {
@@ -101,7 +101,7 @@ test "a touch that's interrupted doesn't shoot" with test_tabs {
 type Hand = mouse | finger
 
 fn open_game_for(hand: Hand) -> BrowserTab {
-  if hand == :mouse { open_game() } else { open_game_on_phone(1280, 800) }
+  if hand == :mouse { open_game() } else { open_touch_game(1280, 800) }
 }
 
 fn Hand.press(self, tab: BrowserTab, x: F64, y: F64) {
@@ -140,7 +140,7 @@ test "a pull can ease back to a weak shot, close to where it began" with test_ta
   hand.lift(tab)
   expect tab.texts(css(".figure")) == ["270°", "9%"] and tab.is_disabled("Shoot")
   wait(3s)
-  expect tab.texts(css("ol b")) == ["1. Red"] and place_of(tab, 1) == (3, 8)
+  expect tab.texts(css("ol b")) == ["1. Red"] and tile_of(tab, 1) == (3, 8)
 }
 
 test "a press that stays within half a tile of where it began only ever picks a puck"
@@ -193,14 +193,14 @@ fn expect_red_still_to_shoot(tab: BrowserTab) {
 test "a finger can rest on a puck or the open floor, and then pull" with test_tabs {
   set_time_limit(120s)
   (x, y, time) = each((2.5, 8.5, 1s), (2.5, 8.5, 3s), (5.5, 6.5, 1s))
-  tab = open_game_on_phone(390, 800)
+  tab = open_touch_game(390, 800)
   Hand.finger.press(tab, x, y)
   rest_finger(tab, time)
   expect_pull_shoots(tab, x, y)
 }
 
 test "a finger that rests on a puck and lifts only picks it" with test_tabs {
-  tab = open_game_on_phone(390, 800)
+  tab = open_touch_game(390, 800)
   Hand.finger.press(tab, 6.5, 8.5)
   rest_finger(tab, 2s)
   tab.finger_up()
@@ -256,7 +256,7 @@ test "the mouse's right button calls off a pull, whether it's the mouse's or a f
 test "a pinch takes no shot, whichever finger lifts first, and one finger can then pull"
     with test_tabs {
   set_time_limit(120s)
-  tab = open_game_on_phone(390, 800)
+  tab = open_touch_game(390, 800)
   tab.finger_down(board, 300.0, 360.0)
   tab.finger_down(board, 360.0, 300.0, finger: 2)
   tab.finger_move(board, 180.0, 480.0)
@@ -274,7 +274,7 @@ test "however fingers come and go, only one that has had the floor to itself can
     with test_tabs {
   set_time_limit(120s)
   var rng = random.new(2), down = List<Int>(), is_alone = false, pulls = 0, pinches = 0
-  tab = open_game_on_phone(390, 800)
+  tab = open_touch_game(390, 800)
   for _ in 0..40 {
     finger = if down.size >= 2 and rng.chance(0.7) { down[rng.below(2)] } else { rng.between(1, 3) }
     if down.has(finger) {
@@ -301,7 +301,7 @@ test "however fingers come and go, only one that has had the floor to itself can
 }
 
 test "a finger counts toward a pinch though it landed while a turn played out" with test_tabs {
-  tab = open_game_on_phone(390, 800)
+  tab = open_touch_game(390, 800)
   tab.press("p")
   tab.finger_down(board, 300.0, 360.0)
   wait(1s)
@@ -314,7 +314,7 @@ test "a finger counts toward a pinch though it landed while a turn played out" w
 test "the floor takes a pull again after a pinch that's interrupted, or ends beneath a dialog"
     with test_tabs {
   set_time_limit(120s)
-  tab = open_game_on_phone(390, 800)
+  tab = open_touch_game(390, 800)
   tab.finger_down(board, 300.0, 360.0)
   tab.finger_down(board, 360.0, 300.0, finger: 2)
   if each(true, false) {

@@ -1,15 +1,13 @@
 import random
 import test_tabs { BrowserTab, becomes_true, css, open_tab, role, wait }
 import ./helpers {
-  count_shown, line_up, open_game, open_page, open_trick, place_of, play_out, row, start_game,
-  strike,
+  count_shown, line_up, open_game, open_page, open_trick, play_out, position_shown, row, save_key,
+  start_game, strike, tile_of,
 }
 import ./rules/arena { Arena }
 import ./rules/slide { Tracking }
 
 with test_tabs
-
-const slot = "the-hole-keeps-growing"
 
 // Each .json file is a save, and the .txt file beside it is what the page showed for that save when
 // it was made. Players have such saves, so never edit these files to make a test pass.
@@ -22,21 +20,14 @@ fn saved_file(name: Str) -> Text {
 
 fn open_saved(text: Str) -> BrowserTab {
   tab = open_tab("/")
-  tab.store(:local, slot, text)
+  tab.store(:local, save_key, text)
   tab.reload()
   tab
 }
 
-// The status, the floor, where each puck is drawn, and what each shot brought down.
-fn position_shown(tab: BrowserTab) -> List<Text> {
-  var lines = tab.texts(role(:status)) + List.filled_by(11, number => row(tab, number))
-  for id in 0..8 {
-    puck = css(".puck[data-id='{id}']")
-    if tab.count(puck) > 0 {
-      lines.push("Puck {id}: {tab.attribute(puck, "transform") else ""}")
-    }
-  }
-
+// The status, the position, and what each shot brought down.
+fn game_shown(tab: BrowserTab) -> List<Text> {
+  var lines = tab.texts(role(:status)) + position_shown(tab)
   for number in 1..=tab.count(css("ol li")) {
     lines.push(tab.texts(css("ol li:nth-child({number}) > *")).join(" "))
   }
@@ -47,7 +38,7 @@ fn position_shown(tab: BrowserTab) -> List<Text> {
 test "a whole saved game, on each floor, gives the position that it always has" {
   name = "{each(Tracking.all).name}/{each(Arena.all).name}"
   expected = saved_file("{name}.txt").lines().map(line => copy line)
-  expect position_shown(open_saved(saved_file("{name}.json"))) == expected
+  expect game_shown(open_saved(saved_file("{name}.json"))) == expected
 }
 
 test "a save from before corners counted keeps its position, and they count from then on" {
@@ -56,13 +47,13 @@ test "a save from before corners counted keeps its position, and they count from
     `{"setup":{"duel":{"arena":"rafts","computer":null}},"shots":[{"puck":0,"heading":281,"power":95}],"is_muted":true}`
   )
 
-  expect place_of(tab, 0) == (8, 4)
+  expect tile_of(tab, 0) == (8, 4)
   strike(tab, 1, 0, 10)
   wait(4s)
-  played = position_shown(tab)
+  played = game_shown(tab)
   tab.reload()
-  expect position_shown(tab) == played and place_of(tab, 0) == (8, 4)
-  expect (tab.stored(:local, slot) else "").contains(`"power":10,"tracking":"whole_line"`)
+  expect game_shown(tab) == played and tile_of(tab, 0) == (8, 4)
+  expect (tab.stored(:local, save_key) else "").contains(`"power":10,"tracking":"whole_line"`)
 }
 
 test "a puck that clips a corner of the hole is lost, and stays lost after a reload" {
@@ -70,9 +61,9 @@ test "a puck that clips a corner of the hole is lost, and stays lost after a rel
   strike(tab, 1, 281, 95)
   wait(6s)
   expect tab.is_visible("Red lost 1 puck.")
-  played = position_shown(tab)
+  played = game_shown(tab)
   tab.reload()
-  expect position_shown(tab) == played
+  expect game_shown(tab) == played
 }
 
 test "a reload keeps the game, and can't take back a shot that's under way" {
@@ -80,7 +71,7 @@ test "a reload keeps the game, and can't take back a shot that's under way" {
   strike(tab, 2, 0, 20)
   wait(300ms)
   tab.reload()
-  expect row(tab, 5) == "3222..22223" and place_of(tab, 1) == (4, 4)
+  expect row(tab, 5) == "3222..22223" and tile_of(tab, 1) == (4, 4)
   expect tab.texts(css(".up strong")) == ["Gold"] and tab.is_visible("4 tiles crumbled.")
 }
 
@@ -135,7 +126,7 @@ test "in a save from before its aim was kept, the computer shows one shot and ta
     `{"setup":{"duel":{"arena":"well","computer":"sharp","first":"red"}},"shots":[{"puck":0,"heading":270,"power":10,"tracking":"whole_line"}],"last_duel":{"arena":"well","computer":"sharp","first":"red"},"solved":["the_neck"],"is_muted":true}`
   )
 
-  expect row(tab, 8) == "42232223334" and place_of(tab, 0) == (0, 8)
+  expect row(tab, 8) == "42232223334" and tile_of(tab, 0) == (0, 8)
   aim = computers_aim(tab)
   tab.reload()
   expect computers_aim(tab) == aim
@@ -166,11 +157,11 @@ test "a tab drops its aim for that of a new game in another, even in the same po
   tab = open_game(rival: "Sharp")
   tab.set_frame_rate(10)
   strike(tab, 1, 270, 10)
-  (other_game, other_aim) = (tab.stored(:local, slot), computers_aim(tab))
+  (other_game, other_aim) = (tab.stored(:local, save_key), computers_aim(tab))
   start_game(tab, rival: "Sharp")
   strike(tab, 1, 270, 10)
   expect computers_aim(tab) != other_aim
-  tab.store(:local, slot, other_game, is_heard: each(true, false))
+  tab.store(:local, save_key, other_game, is_heard: each(true, false))
   wait(15s)
   expect tab.texts(css("ol b")) == ["2. Gold", "1. Red"] and shots_stored(tab)[1] == other_aim
 }
@@ -265,7 +256,7 @@ test "a new game in one tab is the game in the others, which warn before they en
 test "a tab that slept through another's shot catches up, and doesn't save over it" {
   tab = open_game()
   later = `{"setup":{"duel":{"computer":null}},"shots":[{"puck":0,"heading":270,"power":10}],"is_muted":true}`
-  tab.store(:local, slot, later, is_heard: false)
+  tab.store(:local, save_key, later, is_heard: false)
   match each("shoot", "pass", "wake") {
     "shoot" => strike(tab, 2, 0, 20)
     "pass" => tab.click("Pass")
@@ -276,7 +267,7 @@ test "a tab that slept through another's shot catches up, and doesn't save over 
   }
 
   wait(4s)
-  expect tab.stored(:local, slot) == later and row(tab, 8) == "42232223334"
+  expect tab.stored(:local, save_key) == later and row(tab, 8) == "42232223334"
 }
 
 test "a tab keeps its game and its aim when the sound is switched, or the save is lost" {
@@ -287,8 +278,8 @@ test "a tab keeps its game and its aim when the sound is switched, or the save i
   line_up(tab, 2, 123, 5)
   match each("sound", "cleared", "damaged") {
     "sound" => open_page().click("Sound")
-    "cleared" => tab.store(:local, slot, none)
-    else => tab.store(:local, slot, "\{oops")
+    "cleared" => tab.store(:local, save_key, none)
+    else => tab.store(:local, save_key, "\{oops")
   }
 
   tab.click("Sound")
@@ -324,7 +315,7 @@ test "a shot in an old tab doesn't take back the shots that have been played sin
 
 // The save as far as its last shot, so a game that has gone on begins with what it was before.
 fn game_stored(tab: BrowserTab) -> Text {
-  (game, rest) = (tab.stored(:local, slot) else "").cut_text(`],"last_duel"`)
+  (game, rest) = (tab.stored(:local, save_key) else "").cut_text(`],"last_duel"`)
   expect rest is not none
   game
 }
@@ -377,8 +368,8 @@ test "whatever three tabs do at once, only a new game takes back a shot, and the
 
   wait(15s)
   expect game_stored(tabs[0]).starts_with(game)
-  saved_position = position_shown(open_page())
-  for tab in tabs { expect position_shown(tab) == saved_position }
+  saved_position = game_shown(open_page())
+  for tab in tabs { expect game_shown(tab) == saved_position }
 }
 
 test "whatever three tabs reload, each of the computer's turns has one aim, which is its shot" {
@@ -422,7 +413,7 @@ test "a damaged save, or one with a shot out of turn, opens a fresh floor" {
     `{"shots":[{"puck":4,"heading":0,"power":50}]}`,
     `{"shots":[{"puck":0,"heading":0,"power":5000}]}`,
   )
-  tab.store(:local, slot, text)
+  tab.store(:local, save_key, text)
   tab.reload()
   expect tab.count(css(".tile")) == 120 and tab.count(css("ol li")) == 0 and tab.is_enabled("Shoot")
 }

@@ -1,6 +1,8 @@
 import random
 import test_tabs { BrowserTab, becomes_true, css, role, wait }
-import ./helpers { line_up, open_game, open_page, row, start_game, strike, wait_after_dialog }
+import ./helpers {
+  line_up, open_game, open_page, position_shown, row, start_game, strike, wait_after_dialog,
+}
 import ./rules/arena { Arena }
 import ./rules/game { Game }
 
@@ -94,20 +96,7 @@ test "the computer plays a game to its end, and opens the rematch" {
   expect becomes_true(30s, () => tab.texts(css("ol b")) == ["1. Gold"])
 }
 
-// The cells that have tiles, with their numbers, and then each standing puck with its place.
-fn shown(tab: BrowserTab) -> List<Text> {
-  var lines = List.filled_by(11, number => row(tab, number))
-  for id in 0..8 {
-    puck = "#board > .puck[data-id='{id}']"
-    if tab.count(css("{puck} text")) == 0 { continue }
-    lines.push(
-      "{tab.attribute(css(puck), "data-team") else ""} {tab.attribute(css(puck), "transform") else ""}"
-    )
-  }
-
-  lines
-}
-
+// What `position_shown` should read for this position.
 fn described(position: Game) -> List<Text> {
   var lines = List<Text>()
   for tiles in position.floor.tiles.chunks(11) {
@@ -116,7 +105,7 @@ fn described(position: Game) -> List<Text> {
 
   for puck in position.pucks {
     place = puck.position * 60.0
-    lines.push("{puck.team.name} translate({place.x.to_fixed(1)} {place.y.to_fixed(1)})")
+    lines.push("Puck {puck.id}: translate({place.x.to_fixed(1)} {place.y.to_fixed(1)})")
   }
 
   lines
@@ -147,12 +136,13 @@ test "the page shows the game that the rules give, as each shot ends and after a
     // The animation works out its own slide and collapse, and has to end where the rules do.
     expect becomes_true(5s, () => tab.count(css(".streak")) == 0)
     expect becomes_true(10s, () => tab.count(css(".tiles .tile")) == position.floor.tile_count())
-    expect shown(tab) == described(position) and tab.count(css("ol li")) == number - 1
+    standing = position_shown(tab).filter(line => not line.starts_with("Falling"))
+    expect standing == described(position) and tab.count(css("ol li")) == number - 1
 
     expect becomes_true(5s, () => tab.count(css("ol li")) == number)
-    expect shown(tab) == described(position)
+    expect position_shown(tab) == described(position)
   }
 
   tab.reload()
-  expect shown(tab) == described(position)
+  expect position_shown(tab) == described(position)
 }

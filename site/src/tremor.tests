@@ -1,7 +1,7 @@
 import test_tabs { becomes_true, css, role, wait }
 import ./helpers {
-  count_shown, latest_report, line_up, open_before_tremor, open_game, place_of, play_out, row,
-  start_game, strike,
+  count_shown, latest_report, line_up, open_before_tremor, open_game, play_out, row, start_game,
+  strike, tile_of,
 }
 
 with test_tabs
@@ -13,7 +13,7 @@ test "a tremor spares the new rim that its own shot opened" {
   play_out(tab, [(2, 0, 20)])
   expect latest_report(tab) == ["5. Red", "4 tiles crumbled.", "A tremor took 3 tiles."]
   expect row(tab, 4) == "32222.22223" and row(tab, 6) == "3222..22223"
-  expect place_of(tab, 1) == (4, 4) and tab.count(css(".puck")) == 8
+  expect tile_of(tab, 1) == (4, 4) and tab.count(css(".puck")) == 8
 }
 
 test "a tremor takes a puck that stops on a marked tile, and its crack runs on through the 1s" {
