@@ -1,5 +1,8 @@
 // Ways for page tests to start a game, take a shot and read the floor.
-import test_tabs { BrowserTab, becomes_true, css, open_blank_tab, open_tab, wait }
+import test_tabs { BoundingBox, BrowserTab, becomes_true, css, open_blank_tab, open_tab, wait }
+import ./rules/vector { Vector }
+
+pub const board = css("#board")
 
 // Players' games are kept under this key, so the tests don't take it from the code.
 pub const save_key = "the-hole-keeps-growing"
@@ -124,4 +127,41 @@ pub fn open_trick(name: Str) -> BrowserTab {
   tab.click(css("dialog b", text: name))
   wait_after_dialog()
   tab
+}
+
+// In pixels from the window's corner.
+pub fn middle_of(box: BoundingBox) -> Vector {
+  Vector { x: box.x + box.width / 2.0, y: box.y + box.height / 2.0 }
+}
+
+pub type Hand = mouse | finger
+
+// Presses the floor at a place that's given in tiles, and stays down.
+pub fn Hand.press(self, tab: BrowserTab, x: F64, y: F64) {
+  @put_down(tab, board, x * 60.0, y * 60.0)
+}
+
+pub fn Hand.move_to(self, tab: BrowserTab, x: F64, y: F64) {
+  match self {
+    :mouse => tab.point_at(board, x * 60.0, y * 60.0)
+    :finger => tab.finger_move(board, x * 60.0, y * 60.0)
+  }
+}
+
+pub fn Hand.lift(self, tab: BrowserTab) {
+  if self == :finger { tab.finger_up() } else { tab.pointer_up() }
+}
+
+// Presses whatever is at that pixel of the window, even if it's disabled, and lifts after a time.
+pub fn Hand.hold(self, tab: BrowserTab, spot: Vector, time: Duration = 0s) {
+  box = tab.bounding_box(css("html"))
+  @put_down(tab, css("html"), spot.x - box.x, spot.y - box.y)
+  wait(time)
+  @lift(tab)
+}
+
+fn Hand.put_down(self, tab: BrowserTab, target: Str, x: F64, y: F64) {
+  if self == :finger { return tab.finger_down(target, x, y) }
+  tab.point_at(target, x, y)
+  tab.pointer_down()
 }

@@ -1,35 +1,10 @@
 import random
 import test_tabs { BoundingBox, BrowserTab, css, wait }
-import ./helpers { open_touch_game, save_key }
-import ./rules/vector { Vector }
+import ./helpers { Hand, board, middle_of, open_touch_game, save_key }
 
 with test_tabs
 
-const whole_page = css("html")
-const board = css("#board")
 const moves = ["Shoot", "Pass"]
-
-// In pixels from the window's corner.
-fn middle_of(tab: BrowserTab, target: Str) -> Vector {
-  box = tab.bounding_box(target)
-  Vector { x: box.x + box.width / 2.0, y: box.y + box.height / 2.0 }
-}
-
-type Hand = mouse | finger
-
-// Presses whatever is at that spot of the window, even if it's disabled.
-fn Hand.hold(self, tab: BrowserTab, spot: Vector, time: Duration = 0s) {
-  box = tab.bounding_box(whole_page)
-  if self == :finger {
-    tab.finger_down(whole_page, spot.x - box.x, spot.y - box.y)
-  } else {
-    tab.point_at(whole_page, spot.x - box.x, spot.y - box.y)
-    tab.pointer_down()
-  }
-
-  wait(time)
-  if self == :finger { tab.finger_up() } else { tab.pointer_up() }
-}
 
 fn turns_taken(tab: BrowserTab) -> Int {
   wait(4s)
@@ -46,7 +21,7 @@ test "a second click on Pass does nothing though it's held, and one a second lat
   set_time_limit(120s)
   (gap, turns, team) = each((300ms, 1, "Gold"), (1s, 2, "Red"))
   tab = open_quick_game()
-  spot = middle_of(tab, "Pass")
+  spot = middle_of(tab.bounding_box("Pass"))
   Hand.mouse.hold(tab, spot)
   wait(gap)
   Hand.mouse.hold(tab, spot, time: 600ms)
@@ -60,7 +35,7 @@ test "a second tap on Start doesn't press the Pass beneath it, and one a second 
   tab.tap("New game")
   wait(1s)
   tab.hover("Start")
-  spot = middle_of(tab, "Start")
+  spot = middle_of(tab.bounding_box("Start"))
   tab.tap("Start")
   wait(gap)
   expect tab.bounding_box("Pass")
@@ -73,7 +48,7 @@ test "the arrow keys turn the next aim after a double click on Pass or Shoot" {
   set_time_limit(120s)
   (button, saved) = each(("Pass", `"is_pass":true`), ("Shoot", `"puck":0,"heading":0,"power":20,`))
   tab = open_quick_game()
-  spot = middle_of(tab, button)
+  spot = middle_of(tab.bounding_box(button))
   Hand.mouse.hold(tab, spot)
   wait(150ms)
   Hand.mouse.hold(tab, spot)
@@ -90,8 +65,8 @@ test "a press on Shoot or Pass counts exactly if it began between turns, however
   tab = open_quick_game(has_tremors: false)
   for _ in 0..8 {
     tab.type("Power", "5")
-    (first, second) = (moves[rng.below(2)], middle_of(tab, moves[rng.below(2)]))
-    hand.hold(tab, middle_of(tab, first))
+    (first, second) = (moves[rng.below(2)], middle_of(tab.bounding_box(moves[rng.below(2)])))
+    hand.hold(tab, middle_of(tab.bounding_box(first)))
     wait(100ms * rng.between(1, 12))
     is_between_turns = tab.is_enabled("Shoot")
     hand.hold(tab, second, time: 300ms * rng.below(8))
@@ -131,7 +106,7 @@ test "however a click or tap closes a dialog, Shoot and Pass wait 0.7 seconds an
 
     wait(gap)
     button = if tab.is_visible("Pass") { moves[rng.below(2)] } else { "Shoot" }
-    hand.hold(tab, middle_of(tab, button), time: 300ms * rng.below(5))
+    hand.hold(tab, middle_of(tab.bounding_box(button)), time: 300ms * rng.below(5))
     expect turns_taken(tab) == turns
   }
 }

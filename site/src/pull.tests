@@ -1,17 +1,12 @@
 import random
 import test_tabs { BrowserTab, becomes_true, css, open_blank_tab, wait }
-import ./helpers { open_game, open_touch_game, row, tile_of }
+import ./helpers { Hand, board, open_game, open_touch_game, row, tile_of }
 import ./rules/arena { Arena }
-
-const board = css("#board")
-
-fn point(tab: BrowserTab, x: F64, y: F64) { tab.point_at(board, x * 60.0, y * 60.0) }
 
 // Takes hold of Red's second puck, and pulls it straight down for a shot of power 20.
 fn pull_back(tab: BrowserTab) {
-  point(tab, 4.6, 8.4)
-  tab.pointer_down()
-  point(tab, 4.5, 9.395)
+  Hand.mouse.press(tab, 4.6, 8.4)
+  Hand.mouse.move_to(tab, 4.5, 9.395)
 }
 
 fn expect_no_shot(tab: BrowserTab) {
@@ -31,12 +26,10 @@ test "pulling a puck back and letting go shoots it the other way" with test_tabs
 
 test "a pull from the open floor aims the puck that's picked, up to full power" with test_tabs {
   tab = open_game()
-  point(tab, 8.5, 8.5)
-  tab.pointer_down()
+  Hand.mouse.press(tab, 8.5, 8.5)
   tab.pointer_up()
-  point(tab, 6.0, 5.0)
-  tab.pointer_down()
-  point(tab, 1.0, 5.0)
+  Hand.mouse.press(tab, 6.0, 5.0)
+  Hand.mouse.move_to(tab, 1.0, 5.0)
   expect tab.attribute("Puck 4", "aria-pressed") == "true"
   expect tab.texts(css(".figure")) == ["90°", "100%"]
 }
@@ -45,7 +38,7 @@ test "sliding back to the puck calls the shot off" with test_tabs {
   tab = open_game()
   pull_back(tab)
   expect tab.count(css(".guide")) == 1
-  point(tab, 4.5, 8.7)
+  Hand.mouse.move_to(tab, 4.5, 8.7)
   expect tab.count(css(".guide")) == 0
   tab.pointer_up()
   expect_no_shot(tab)
@@ -98,24 +91,8 @@ test "a touch that's interrupted doesn't shoot" with test_tabs {
   expect_no_shot(tab)
 }
 
-type Hand = mouse | finger
-
 fn open_game_for(hand: Hand) -> BrowserTab {
   if hand == :mouse { open_game() } else { open_touch_game(1280, 800) }
-}
-
-fn Hand.press(self, tab: BrowserTab, x: F64, y: F64) {
-  if self == :finger { return tab.finger_down(board, x * 60.0, y * 60.0) }
-  point(tab, x, y)
-  tab.pointer_down()
-}
-
-fn Hand.move_to(self, tab: BrowserTab, x: F64, y: F64) {
-  if self == :finger { tab.finger_move(board, x * 60.0, y * 60.0) } else { point(tab, x, y) }
-}
-
-fn Hand.lift(self, tab: BrowserTab) {
-  if self == :finger { tab.finger_up() } else { tab.pointer_up() }
 }
 
 test "a click that slips off a puck's edge picks it, and doesn't shoot" with test_tabs {
@@ -339,10 +316,10 @@ fn pixel_of(tab: BrowserTab, place: Vector) -> Vector {
 }
 
 // Drags to a pixel of the window, wherever the floor now is.
-fn Hand.move_to_pixel(self, tab: BrowserTab, pixel: Vector) {
+fn move_to_pixel(tab: BrowserTab, hand: Hand, pixel: Vector) {
   corner = pixel_of(tab, Vector {})
   place = (pixel - corner) / (pixel_of(tab, Vector { x: 1.0 }) - corner).x
-  @move_to(tab, place.x, place.y)
+  hand.move_to(tab, place.x, place.y)
 }
 
 test "a click only picks a puck, though the page scrolls during it" with test_tabs {
@@ -353,7 +330,7 @@ test "a click only picks a puck, though the page scrolls during it" with test_ta
   tab.scroll_by(css(".puck[data-id='1'] .cap"), 0.0, 100.0)
   wait(1s)
   expect (pressed - pixel_of(tab, Vector { x: 4.5, y: 8.5 })).y.round() == 100.0
-  Hand.mouse.move_to_pixel(tab, pressed + Vector { x: 1.0 })
+  move_to_pixel(tab, :mouse, pressed + Vector { x: 1.0 })
   tab.pointer_up()
   expect_red_still_to_shoot(tab)
   expect tab.attribute("Puck 2", "aria-pressed") == "true"
@@ -388,7 +365,7 @@ test "however the floor moves beneath a press, it gives the shot that it had or 
     expect (pixel_of(tab, end) - pixel).length() > 20.0
 
     // The pointer slips by a pixel, and comes back.
-    for slip in [1.0, 0.0] { hand.move_to_pixel(tab, pixel + Vector { x: slip }) }
+    for slip in [1.0, 0.0] { move_to_pixel(tab, hand, pixel + Vector { x: slip }) }
     expect aim_shown(tab) == before or tab.count(css(".sling")) == 0
     if not is_click { tab.press("escape") }
     hand.lift(tab)

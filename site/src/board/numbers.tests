@@ -1,47 +1,14 @@
 import random
 import test_tabs { BoundingBox, BrowserTab, css }
-import ../helpers { open_game, play_out }
+import ../helpers { line_up, middle_of, open_game, play_out }
 import ../rules/arena { Arena }
 import ../rules/grid { cell_at }
 import ../rules/vector { Vector }
 
 with test_tabs
 
-fn middle_of(box: BoundingBox) -> Vector {
-  Vector { x: box.x + box.width / 2.0, y: box.y + box.height / 2.0 }
-}
-
 // The numbers that no puck, ring or guide is drawn over, apart from those on the pucks' caps.
 const on_top = "#board > text:not(:has(~ .puck))"
-
-test "the ring around the picked puck doesn't hide the next tile's 3" {
-  set_time_limit(120s)
-  tab = open_game(has_tremors: false)
-  tab.set_frame_rate(4)
-  play_out(tab, [
-    (4, 146, 91), (2, 335, 48), (2, 238, 41), (3, 181, 12), (2, 0, 15), (1, 299, 30), (1, 355, 17),
-  ])
-
-  expect tab.texts(css(".up strong")) == ["Gold"]
-  expect tab.attribute("Puck 1", "aria-pressed") == "true"
-  expect tab.texts(css(".puck[data-id='4']")) == ["4"]
-  rewritten = css("{on_top}[transform='translate(210.0 90.0)']")
-  for (width, height) in [(1280, 800), (390, 800)] {
-    tab.resize(width, height)
-    beneath = tab.bounding_box(css(".tile[data-cell='{cell_at(3, 1)}'] text"))
-    expect tab.bounding_box(css(".halo:not(.pulse)")).overlaps(beneath)
-    expect tab.texts(rewritten) == ["3"]
-    expect (middle_of(tab.bounding_box(rewritten)) - middle_of(beneath)).length() < 1.0
-  }
-
-  // The 3 gives way to the power that's written on a band's grip.
-  tab.point_at(css("#board"), 210.0, 60.0)
-  tab.pointer_down()
-  tab.point_at(css("#board"), 210.0, 100.0)
-  expect tab.count(css(".grip")) == 1 and tab.count(rewritten) == 0
-  tab.press("escape")
-  expect tab.texts(rewritten) == ["3"]
-}
 
 fn boxes_of(tab: BrowserTab, selector: Str) -> List<BoundingBox> {
   if tab.count(css(selector)) == 0 { [] } else { tab.bounding_boxes(css(selector)) }
@@ -93,6 +60,35 @@ fn expect_all_readable(tab: BrowserTab) -> Int {
   covered
 }
 
+test "the ring around the picked puck doesn't hide the next tile's 3" {
+  set_time_limit(120s)
+  tab = open_game(has_tremors: false)
+  tab.set_frame_rate(4)
+  play_out(tab, [
+    (4, 146, 91), (2, 335, 48), (2, 238, 41), (3, 181, 12), (2, 0, 15), (1, 299, 30), (1, 355, 17),
+  ])
+
+  expect tab.texts(css(".up strong")) == ["Gold"]
+  expect tab.attribute("Puck 1", "aria-pressed") == "true"
+  expect tab.texts(css(".puck[data-id='4']")) == ["4"]
+  rewritten = css("{on_top}[transform='translate(210.0 90.0)']")
+  for (width, height) in [(1280, 800), (390, 800)] {
+    tab.resize(width, height)
+    beneath = tab.bounding_box(css(".tile[data-cell='{cell_at(3, 1)}'] text"))
+    expect tab.bounding_box(css(".halo:not(.pulse)")).overlaps(beneath)
+    expect tab.texts(rewritten) == ["3"]
+    expect (middle_of(tab.bounding_box(rewritten)) - middle_of(beneath)).length() < 1.0
+  }
+
+  // The 3 gives way to the power that's written on a band's grip.
+  tab.point_at(css("#board"), 210.0, 60.0)
+  tab.pointer_down()
+  tab.point_at(css("#board"), 210.0, 100.0)
+  expect tab.count(css(".grip")) == 1 and tab.count(rewritten) == 0
+  tab.press("escape")
+  expect tab.texts(rewritten) == ["3"]
+}
+
 test "between the shots of drawn games, every number can be read, whichever puck is picked" {
   set_time_limit(120s)
   arena = each(Arena.well, Arena.flagstones)
@@ -110,4 +106,28 @@ test "between the shots of drawn games, every number can be read, whichever puck
   }
 
   expect covered >= 20
+}
+
+test "the guide that Rafts opens with hides no number" {
+  tab = open_game(floor: "Rafts")
+  expect tab.count(css(".arrow")) == 1
+  _ = expect_all_readable(tab)
+}
+
+test "however a first shot is aimed, its guide hides no number" {
+  set_time_limit(120s)
+  arena = each(Arena.all)
+  var rng = random.new(Int(arena)), knocks = 0
+  tab = open_game(floor: arena.label)
+  pucks = arena.opening(:red).pucks
+  for _ in 0..12 {
+    // A shot that goes roughly toward another puck is likely to have an arrow.
+    (own, other) = (pucks[rng.below(4)], pucks[rng.below(8)])
+    heading = (other.position - own.position).degrees() + rng.between(-10, 10)
+    line_up(tab, own.id + 1, heading.floor_mod(360), rng.between(5, 60))
+    knocks += tab.count(css(".arrow"))
+    _ = expect_all_readable(tab)
+  }
+
+  expect 0 < knocks < 12
 }

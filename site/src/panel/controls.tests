@@ -1,5 +1,5 @@
 import test_tabs { BrowserTab, css }
-import ../helpers { open_game, play_out }
+import ../helpers { middle_of, open_game, play_out }
 
 with test_tabs
 
@@ -31,9 +31,7 @@ test "a puck's spots keep to its own ring, so they hide no number" {
     spots = tab.bounding_boxes(css(".puck[data-id='{id}'] .spot"))
     expect spots.size == id + 1
     for spot in spots {
-      across = spot.x + spot.width / 2.0 - (body.x + body.width / 2.0)
-      down = spot.y + spot.height / 2.0 - (body.y + body.height / 2.0)
-      (distance, radius) = ((across * across + down * down).sqrt(), spots[0].width / 2.0)
+      (distance, radius) = ((middle_of(spot) - middle_of(body)).length(), spots[0].width / 2.0)
       expect distance + radius <= body.width / 2.0 and distance - radius >= body.width / 4.0
     }
   }
