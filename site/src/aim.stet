@@ -1,5 +1,5 @@
 // The shot that a player is lining up.
-import ./pull { Frame, Pointer, Pull }
+import ./input/pull { Frame, Pointer, Pull }
 import ./rules/first_aim { made_safe, toward_rival }
 import ./rules/forecast { Forecast }
 import ./rules/puck { Puck }

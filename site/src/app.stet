@@ -1,11 +1,11 @@
 import ./board/board { Board }
 import ./ending { Ending }
-import ./keys
+import ./input/keys
+import ./input/presses
 import ./panel/controls { Controls }
 import ./panel/history { History }
 import ./panel/scoreboard { Scoreboard }
 import ./panel/toolbar { Toolbar }
-import ./presses
 import ./rules/puck { Team }
 import ./saves
 import ./session

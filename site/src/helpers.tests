@@ -165,3 +165,28 @@ fn Hand.put_down(self, tab: BrowserTab, target: Str, x: F64, y: F64) {
   tab.point_at(target, x, y)
   tab.pointer_down()
 }
+
+pub fn open_game_for(hand: Hand) -> BrowserTab {
+  if hand == :mouse { open_game() } else { open_touch_game(1280, 800) }
+}
+
+// The puck that's picked, the direction and the power.
+pub fn aim_shown(tab: BrowserTab) -> List<Text> {
+  [tab.name_of(css(".segmented [aria-pressed=true]"))] + tab.texts(css(".figure, .sling"))
+}
+
+// Ends a finger's pull a tile and a half below where it began, with Red's first puck picked.
+pub fn expect_pull_shoots(tab: BrowserTab, x: F64, y: F64) {
+  Hand.finger.move_to(tab, x, y + 1.5)
+  expect tab.count(css(".sling .band")) == 1 and tab.texts(css(".figure")) == ["0°", "43%"]
+  tab.set_frame_rate(10)
+  tab.finger_up()
+  wait(4s)
+  expect tab.texts(css("ol li > *")) == ["1. Red", "The floor held."]
+  expect row(tab, 5) == "32122.22223"
+}
+
+pub fn expect_red_still_to_shoot(tab: BrowserTab) {
+  expect tab.texts(css("[role=status]")) == ["Red to shoot. Pull a puck back, and let go."]
+  expect tab.count(css("ol li")) == 0 and tab.count(css(".puck[data-team=red]")) == 4
+}

@@ -1,7 +1,7 @@
 // The picture of the game.
 import ../aim
-import ../keys
-import ../pull { Pointer }
+import ../input/keys
+import ../input/pull { Pointer }
 import ../rules/puck { Puck }
 import ../session
 import ./coach { Coach }

@@ -1,6 +1,6 @@
 // The rules measure in tiles, and the picture in units of its own.
 import browser
-import ../pull { Frame }
+import ../input/pull { Frame }
 import ../rules/grid { Cell, side }
 import ../rules/puck { center_of }
 import ../rules/vector { Vector }

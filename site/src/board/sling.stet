@@ -1,5 +1,5 @@
 // Draws the band that a player pulls back.
-import ../pull { Pull, slack }
+import ../input/pull { Pull, slack }
 import ./scale { moved_to, point, tile_size }
 
 pub view Sling(pull: Pull) {

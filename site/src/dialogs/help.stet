@@ -5,7 +5,7 @@ import ../board/guide { Guide, Stripes }
 import ../board/omens { MarkedTiles }
 import ../board/pucks { Piece }
 import ../board/tiles { Tiles }
-import ../keys
+import ../input/keys
 import ../rules/floor { patched }
 import ../rules/forecast { Forecast }
 import ../rules/game { Countdown, Game }

@@ -1,7 +1,7 @@
 // Sliders for lining up a shot exactly.
 import ../aim
 import ../board/pucks { Spots }
-import ../presses
+import ../input/presses
 import ../rules/slide { full_power, least_power }
 import ../session
 

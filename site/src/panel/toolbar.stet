@@ -3,7 +3,7 @@ import icons { Icon }
 import ../dialogs/help { Help }
 import ../dialogs/new_game { NewGame }
 import ../dialogs/tricks { Tricks }
-import ../presses
+import ../input/presses
 import ../saves
 import ../sound
 

@@ -1,8 +1,8 @@
 // Tells a press that's meant for Shoot or Pass from one that only lands there, as the second half
 // of a double click may. A click comes as a press ends, so each is judged as it begins.
 import page
-import ./aim
-import ./session
+import ../aim
+import ../session
 
 // This is in milliseconds, as an event's time is.
 const double_click_time = 700.0

@@ -1,7 +1,7 @@
 // A slingshot: the pointer is pulled back from an anchor, and the puck goes the other way.
-import ./rules/puck { Puck }
-import ./rules/slide { Shot, full_power, least_power }
-import ./rules/vector { Vector }
+import ../rules/puck { Puck }
+import ../rules/slide { Shot, full_power, least_power }
+import ../rules/vector { Vector }
 
 // A pull shorter than this many tiles is no shot, which is how a player backs out.
 pub const slack = 0.5

@@ -1,5 +1,5 @@
 import test_tabs { css, wait }
-import ./helpers { line_up, open_game, open_trick, strike, tile_of }
+import ../helpers { line_up, open_game, open_trick, strike, tile_of }
 
 with test_tabs
 

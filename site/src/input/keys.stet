@@ -1,6 +1,6 @@
 // Playing by keyboard.
 import widgets/shortcuts { Command, Listener }
-import ./aim
+import ../aim
 
 pub type Action = turn(degrees: Int) | push(power: Int) | next_puck | shoot | pass | let_go
 

@@ -1,6 +1,6 @@
 import random
 import test_tabs { BoundingBox, BrowserTab, css, wait }
-import ./helpers { Hand, board, middle_of, open_touch_game, save_key }
+import ../helpers { Hand, board, middle_of, open_touch_game, save_key }
 
 with test_tabs
 
