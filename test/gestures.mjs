@@ -59,12 +59,46 @@ async function open(width, height, mobile) {
     send,
     read,
     until,
+    nextFrame: () => send("Runtime.evaluate", {
+      expression: "new Promise(requestAnimationFrame)",
+      awaitPromise: true,
+    }),
     middleOf: (column, row) => read(`{
       const box = document.querySelector(".tile[data-cell='${row * 11 + column}'] .face")
         .getBoundingClientRect();
       ({ x: Math.round(box.x + box.width / 2), y: Math.round(box.y + box.height / 2) })
     }`),
     status: () => read(`document.querySelector("[role=status]").textContent`),
+    texts: selector =>
+      read(`[...document.querySelectorAll("${selector}")].map(found => found.textContent)`),
+  }
+}
+
+async function openWithFriend() {
+  const tab = await open(1280, 800, false)
+  for (const label of ["New game", "A friend", "Start"]) {
+    const button = `[...document.querySelectorAll("button")]
+      .find(button => (button.ariaLabel ?? button.textContent.trim()) == "${label}")`
+    await tab.until(`${button} != null`)
+    await tab.read(`${button}.click()`)
+  }
+  await tab.until(`document.querySelector("dialog") == null`)
+  assert.deepEqual(await tab.texts(".player small"), ["Player 1", "Player 2"])
+  return tab
+}
+
+// Presses the middle of Red's second puck, and can then pull a tile and a half straight down.
+async function pressSecondPuck(tab, pointer) {
+  const [start, below] = [await tab.middleOf(4, 8), await tab.middleOf(4, 10)]
+  const end = { x: start.x, y: start.y + (below.y - start.y) * 0.75 }
+  const send = (type, place) =>
+    tab.send("Input.dispatchMouseEvent", { type, ...place, clickCount: 1, ...pointer })
+
+  await tab.read(`addEventListener("pointerup", () => window.isLifted = true)`)
+  await send("mousePressed", start)
+  return {
+    pull: () => send("mouseMoved", end).then(tab.nextFrame),
+    lift: () => send("mouseReleased", end).then(() => tab.until("window.isLifted")),
   }
 }
 
@@ -105,8 +139,38 @@ async function scrollWhileZoomed() {
   assert.match(await tab.status(), /^Red to shoot/, "a click shoots if a zoomed page scrolls")
 }
 
+async function middleButton() {
+  const tab = await openWithFriend()
+  const press = await pressSecondPuck(tab, { button: "middle" })
+  await press.pull()
+  assert.deepEqual(await tab.texts(".sling"), [], "the middle button shows a band")
+  await press.lift()
+  assert.match(await tab.status(), /^Red to shoot/, "the middle button shoots")
+  const picked = await tab.read(`document.querySelector(".segmented [aria-pressed=true]").ariaLabel`)
+  assert.equal(picked, "Puck 1", "the middle button picks a puck")
+  assert.deepEqual(await tab.texts("ol li"), [])
+}
+
+async function restingPen() {
+  const tab = await openWithFriend()
+  const press = await pressSecondPuck(tab, { button: "left", pointerType: "pen" })
+  await sleep(1000)
+
+  // A real pen asks for a menu as it rests, and Chromium's simulated one doesn't.
+  const opensMenu = await tab.read(`document.querySelector("#board").dispatchEvent(
+    new PointerEvent("contextmenu", { pointerType: "pen", bubbles: true, cancelable: true }))`)
+  assert(!opensMenu, "a pen that rests opens a menu")
+  await press.pull()
+  assert.deepEqual(await tab.texts(".figure"), ["0°", "43%"], "a pen that rests can't pull")
+  await press.lift()
+  await tab.until(`document.querySelector("ol li") != null`)
+  assert.deepEqual(await tab.texts("ol li > *"), ["1. Red", "5 tiles crumbled."])
+}
+
 try {
   await longPress()
+  await middleButton()
+  await restingPen()
   await scrollWhileZoomed()
 } finally {
   await new Promise(resolve => chromium.on("exit", resolve).kill())

@@ -1,5 +1,5 @@
 import test_tabs { BoundingBox, css, role, wait }
-import ./helpers { open_game, open_trick, row, strike }
+import ./helpers { count_shown, open_game, open_trick, row, strike }
 
 with test_tabs
 
@@ -41,12 +41,18 @@ test "losing the last pucks of both sides in one shot is a draw" {
   expect tab.count(css(".puck")) == 0
 }
 
-test "the last trick leads on to a game" {
+test "the last trick leads on to a game, with the choices that were last made" {
+  _ = open_game(rival: "Sharp", floor: "Lace", has_tremors: false)
   tab = open_trick("Borrowed Puck")
+  expect tab.texts(css(".player small")) == ["You", "Target"]
   strike(tab, 1, 38, 60)
   wait(6s)
+  expect tab.texts(css("ol li > *"))
+    == ["1. Red", "1 tile crumbled, cutting off 24 more.", "Gold lost 3 pucks."]
   tab.click("Play a game")
-  expect tab.count(css(".puck")) == 8
+  expect tab.count(css(".puck")) == 8 and tab.texts(css(".player small")) == ["You", "Sharp"]
+  expect count_shown(tab) == "" and row(tab, 5) == "31552.25513"
+  expect tab.texts(role(:status)) == ["Red to shoot. Pull a puck back, and let go."]
 }
 
 test "a duel is drawn when the floor takes everyone at once" {

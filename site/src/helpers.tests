@@ -170,9 +170,11 @@ pub fn open_game_for(hand: Hand) -> BrowserTab {
   if hand == :mouse { open_game() } else { open_touch_game(1280, 800) }
 }
 
-// The puck that's picked, the direction and the power.
+// The puck that's picked, the direction and the power, and during a pull, what its band says.
 pub fn aim_shown(tab: BrowserTab) -> List<Text> {
-  [tab.name_of(css(".segmented [aria-pressed=true]"))] + tab.texts(css(".figure, .sling"))
+  [tab.name_of(css(".segmented [aria-pressed=true]"))]
+    + tab.texts(css(".figure"))
+    + tab.texts(css(".sling"))
 }
 
 // Ends a finger's pull a tile and a half below where it began, with Red's first puck picked.

@@ -198,6 +198,21 @@ test "solved tricks, and the choices for a game, are remembered" {
   expect tab.texts(css(".choice[aria-pressed=true] b")) == ["Sharp", "Lace"]
 }
 
+test "Gold opens a rematch, also after a reload, but Red opens the next new game" {
+  tab = open_game(floor: "Rafts")
+  tab.set_frame_rate(4)
+  play_out(tab, [(2, 13, 98), (1, 153, 98), (1, 195, 93)])
+  expect tab.is_visible("Red wins")
+  tab.click("Play again")
+  expect tab.texts(css(".up strong")) == ["Gold"]
+  tab.reload()
+  expect tab.texts(css(".up strong")) == ["Gold"]
+  tab.click("New game")
+  expect tab.texts(css(".choice[aria-pressed=true] b")) == ["A friend", "Rafts"]
+  tab.click("Start")
+  expect tab.texts(css(".up strong")) == ["Red"]
+}
+
 fn offers_tremors(tab: BrowserTab) -> Bool {
   tab.click("New game")
   is_on = tab.is_checked("Tremors")

@@ -1,7 +1,8 @@
 import random
 import test_tabs { BrowserTab, becomes_true, css, role, wait }
 import ./helpers {
-  line_up, open_game, open_page, position_shown, row, start_game, strike, wait_after_dialog,
+  count_shown, line_up, open_game, open_page, position_shown, row, start_game, strike,
+  wait_after_dialog,
 }
 import ./rules/arena { Arena }
 import ./rules/game { Game }
@@ -79,6 +80,22 @@ test "the dialog warns of a game under way, and Cancel leaves it alone" {
   tab.click("Lace")
   tab.click("Cancel")
   expect row(tab, 8) == "42232223334" and tab.count(role(:dialog)) == 0
+}
+
+test "Trick shots warns of a game under way too, and Close leaves it alone" {
+  warning = "Choosing one ends the game that you're playing."
+  tab = open_game()
+  tab.click("Trick shots")
+  expect not tab.is_visible(warning)
+  tab.click("Close")
+  wait_after_dialog()
+  tab.click("Pass")
+  wait(1s)
+  tab.click("Trick shots")
+  expect tab.is_visible(warning)
+  tab.click("Close")
+  expect tab.texts(css("ol li > *")) == ["1. Red", "Passed."]
+  expect tab.texts(css(".up strong")) == ["Gold"] and count_shown(tab) == "Tremor in 4 shots"
 }
 
 test "the computer plays a game to its end, and opens the rematch" {

@@ -50,6 +50,13 @@ test "however fingers come and go, only one that has had the floor to itself can
   expect pulls >= 3 and pinches >= 10
 }
 
+test "a finger that rests beside the floor is no part of a pinch" {
+  tab = open_touch_game(390, 800)
+  tab.finger_down(css("h1"), 20.0, 10.0, finger: 2)
+  Hand.finger.press(tab, 2.5, 8.5)
+  expect_pull_shoots(tab, 2.5, 8.5)
+}
+
 test "a finger counts toward a pinch though it landed while a turn played out" {
   tab = open_touch_game(390, 800)
   tab.press("p")

@@ -1,7 +1,9 @@
 // Plain pulls and clicks. rests.tests, pinches.tests and scrolls.tests have the awkward ones.
 import random
 import test_tabs { BrowserTab, becomes_true, css, open_blank_tab, wait }
-import ../helpers { Hand, board, open_game, open_game_for, row, tile_of }
+import ../helpers {
+  Hand, aim_shown, board, expect_red_still_to_shoot, open_game, open_game_for, row, tile_of,
+}
 import ../rules/arena { Arena }
 
 with test_tabs
@@ -53,6 +55,19 @@ test "Escape calls the shot off" {
   tab.press("escape")
   tab.pointer_up()
   expect_no_shot(tab)
+}
+
+test "N does nothing during a pull, and picks the next puck once that's called off" {
+  tab = open_game()
+  Hand.mouse.press(tab, 4.5, 8.5)
+  Hand.mouse.move_to(tab, 4.5, 10.0)
+  tab.press("n")
+  expect aim_shown(tab) == ["Puck 2", "0°", "43%", "43"]
+  tab.press("escape")
+  tab.pointer_up()
+  tab.press("n")
+  expect aim_shown(tab) == ["Puck 3", "0°", "20%"]
+  expect_red_still_to_shoot(tab)
 }
 
 test "the mouse's right button calls off a pull, whether it's the mouse's or a finger's" {
