@@ -247,6 +247,47 @@ test "a save from before tremors plays on without them, and is no choice of them
   expect not offers_tremors(tab)
 }
 
+test "a rematch of a game from before tremors is no choice of them, but Start with the same is" {
+  tab = open_saved(saved_file("whole_line/rafts.json"))
+  tab.click("Play again")
+  tab.press("p")
+  wait(1s)
+  expect count_shown(tab) == "" and offers_tremors(tab)
+  expect game_stored(tab)
+    .starts_with(`{"setup":{"duel":{"arena":"rafts","computer":null,"first":"gold"}},"shots":[{`)
+
+  // This one is again Red's to open, so only the choice sets it apart from the old game.
+  tab.store(:local, save_key, saved_file("whole_line/rafts.json"))
+  start_game(tab, floor: "Rafts", has_tremors: false)
+  tab.press("p")
+  wait(1s)
+  expect not offers_tremors(tab)
+}
+
+// The seed is random, so this stops where its number begins.
+fn stored_up_to_seed(tab: BrowserTab) -> Text {
+  (rest, seed) = (tab.stored(:local, save_key) else "").cut_text(`,"seed":`)
+  expect seed?.strip_suffix("}")?.to_int() is not none
+  rest
+}
+
+test "a duel, a pass, a shot and a trick are written to storage just as they always were" {
+  has_tremors = each(true, false)
+  duel = "\{\"arena\":\"lace\",\"computer\":null,\"first\":\"red\",\"has_tremors\":{has_tremors}}"
+  pass = `{"puck":-1,"heading":0,"power":5,"tracking":"ticks_only","is_pass":true}`
+  shot = `{"puck":4,"heading":0,"power":5,"tracking":"whole_line","is_pass":false}`
+  choices = "\"last_duel\":{duel},\"solved\":[],\"is_muted\":true"
+
+  tab = open_game(floor: "Lace", has_tremors: has_tremors)
+  tab.click("Pass")
+  wait(1s)
+  strike(tab, 1, 0, 5)
+  expect stored_up_to_seed(tab)
+    == "\{\"setup\":\{\"duel\":{duel}},\"shots\":[{pass},{shot}],{choices}"
+  expect stored_up_to_seed(open_trick("The Neck"))
+    == "\{\"setup\":\{\"trick\":\"the_neck\"},\"shots\":[],{choices}"
+}
+
 test "the choice of tremors outlasts a trick, and Cancel doesn't change it" {
   expect offers_tremors(open_page())
   has_tremors = each(true, false)
