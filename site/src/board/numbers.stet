@@ -1,5 +1,6 @@
 // Writes a tile's number again, on top, where a puck or a mark reaches over it from another tile.
 import ../aim
+import ../input/floor_presses
 import ../rules/grid { Cell }
 import ../rules/puck { center_of }
 import ../rules/vector { Vector }
@@ -47,7 +48,7 @@ fn covers_in(scene: Scene) -> List<Cover> {
 // A puck shows its own tile's number on its cap, and a band's grip has the power written on it.
 fn is_left_covered(cell: Cell, scene: Scene) -> Bool {
   if scene.pucks.any(puck => puck.cell() == cell) { return true }
-  pull = aim.pull else return false
+  pull = floor_presses.pull else return false
   pull.shot() is not none
     and Cover { center: pull.anchor + pull.stretch(), radius: grip }.reaches(cell)
 }

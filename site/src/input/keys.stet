@@ -1,8 +1,9 @@
 // Playing by keyboard.
 import widgets/shortcuts { Command, Listener }
 import ../aim
+import ./floor_presses
 
-pub type Action = turn(degrees: Int) | push(power: Int) | next_puck | shoot | pass | let_go
+pub type Action = turn(degrees: Int) | push(power: Int) | next_puck | shoot | pass | call_off_pull
 
 // No button or slider has a use for P, so it works wherever the focus is.
 pub const page_commands: List<Command<Action>> = [
@@ -18,7 +19,7 @@ pub const floor_commands: List<Command<Action>> = [
   Command { id: :push(5), label: "More power", keys: "up" },
   Command { id: :push(-5), label: "Less power", keys: "down" },
   Command { id: :shoot, label: "Shoot", keys: "space" },
-  Command { id: :let_go, label: "Call off a pull", keys: "escape" },
+  Command { id: :call_off_pull, label: "Call off a pull", keys: "escape" },
 ]
 
 var listener = Listener()
@@ -33,6 +34,6 @@ pub fn press(event: KeyEvent, commands: [Command<Action>]) {
     // A key that's still held from the last turn mustn't take the next player's shot.
     :shoot => if not event.repeat { aim.shoot() }
     :pass => if not event.repeat { aim.pass() }
-    :let_go => aim.let_go()
+    :call_off_pull => floor_presses.call_off_pull()
   }
 }

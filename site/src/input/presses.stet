@@ -1,8 +1,8 @@
 // Tells a press that's meant for Shoot or Pass from one that only lands there, as the second half
 // of a double click may. A click comes as a press ends, so each is judged as it begins.
 import page
-import ../aim
 import ../session
+import ./floor_presses
 
 // This is in milliseconds, as an event's time is.
 const double_click_time = 700.0
@@ -21,7 +21,7 @@ pub fn begin(press: PointerEvent) {
   @follows_a_click = is_soon_after(press, @released_at)
 
   // A tap goes to whatever is beneath the finger as it lifts, and the floor may have scrolled away.
-  @is_stray = aim.fingers.has(press.id)
+  @is_stray = floor_presses.fingers.has(press.id)
     or not session.is_players_turn
     or is_soon_after(press, @dialog_closed_at)
 }

@@ -10,23 +10,11 @@ const longest_pull = 3.0
 // A press is only a click until it first gets this many tiles from where it began.
 const click_radius = 0.5
 
-pub type Device = mouse | finger | pen
-pub data Pointer { id: Int, device: Device }
-
-// Where the floor is in the window, in pixels. The window's height is part of that, since a change
-// in it can move the whole page on the screen.
-pub data Frame { corner: Vector, width: F64, window_height: F64 }
-
-// The corner is found by a subtraction, so it can be off by a rounding error.
-pub fn Frame.matches(self, other: Frame) -> Bool {
-  (@corner - other.corner).length() < 0.01
-    and @width == other.width
-    and @window_height == other.window_height
-}
+// A press within this many tiles of a puck's center is on that puck. That takes in the whole puck,
+// and is inside the slack, so that a pull from a puck always starts out slack.
+const on_puck_radius = slack * 0.8
 
 pub type Pull {
-  pub readonly pointer: Pointer,
-  pub readonly frame: Frame,
   pub readonly anchor: Vector,
   puck: Puck,
   start: Vector,
@@ -36,16 +24,9 @@ pub type Pull {
 
 // A press away from the puck pulls from where it began, which leaves room to aim a puck that's
 // against the edge of the screen.
-pub fn Pull.new(pointer: Pointer, frame: Frame, puck: Puck, place: Vector) -> Pull {
-  is_on_puck = (place - puck.position).length() < slack * 0.8
-  Pull {
-    pointer,
-    frame,
-    anchor: if is_on_puck { puck.position } else { place },
-    puck,
-    start: place,
-    place,
-  }
+pub fn Pull.new(puck: Puck, place: Vector) -> Pull {
+  is_on_puck = (place - puck.position).length() < on_puck_radius
+  Pull { anchor: if is_on_puck { puck.position } else { place }, puck, start: place, place }
 }
 
 pub fn Pull.move_to(edit self, place: Vector) {
@@ -70,15 +51,9 @@ pub fn Pull.shot(self) -> Shot? {
 }
 
 // Wherever a press lands, and however it wanders within half a tile of there, it's no shot.
-pub proof fn a_click_never_shoots(
-  pointer: Pointer,
-  frame: Frame,
-  puck: Puck,
-  start: Vector,
-  path: [Vector],
-) {
+pub proof fn a_click_never_shoots(puck: Puck, start: Vector, path: [Vector]) {
   require every place in path { (place - start).length() < 0.5 }
-  claim dragged(Pull(pointer, frame, puck, start), path).shot() is none
+  claim dragged(Pull(puck, start), path).shot() is none
 }
 
 spec fn dragged(pressed: Pull, path: [Vector]) -> Pull {
