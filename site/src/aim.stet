@@ -1,4 +1,4 @@
-// The shot that a player is lining up.
+// The shot that a player is lining up, until they take it or pass.
 import ./input/floor_presses
 import ./rules/first_aim { made_safe, toward_rival }
 import ./rules/forecast { Forecast }
@@ -48,6 +48,8 @@ pub live forecast: Forecast? = if floor_presses.pull is some(pull) and pull.shot
   @shown.map(shot => Forecast(session.game, shot))
 }
 
+pub live can_pass = session.is_players_turn and session.round.setup.lets_pass(session.game.turn)
+
 fn starting_shot(own: Puck) -> Shot {
   usual = toward_rival(own, session.game)
   if session.round.setup is :duel(_) { made_safe(usual, session.game) } else { usual }
@@ -83,10 +85,7 @@ pub fn shoot() {
 }
 
 pub fn pass() {
-  if not session.is_players_turn or not session.round.setup.lets_pass(session.game.turn) { return }
-
-  // The controls are about to be disabled, and one of them may have the focus.
-  Window.focus("board")
+  if not @can_pass { return }
   sound.wake()
   session.play(:pass)
   reset()

@@ -1,7 +1,9 @@
 import ./board/board { Board }
 import ./ending { Ending }
+import ./input/button_presses
+import ./input/double_click
+import ./input/focus
 import ./input/keys
-import ./input/presses
 import ./panel/controls { Controls }
 import ./panel/history { History }
 import ./panel/scoreboard { Scoreboard }
@@ -21,9 +23,12 @@ view Page() {
     class.over={session.round.is_over()}
     data-team={leading_team().name}
     on.keydown={keys.press(event, keys.page_commands)}
-    on.pointerdown={presses.begin(event)}
-    on.pointerup={presses.end(event)}
-    on.mousedown={presses.keep_floors_focus(event)}
+    on.pointerdown={
+      button_presses.judge(event)
+      focus.note_press(event)
+    }
+    on.pointerup={double_click.note_release(event)}
+    on.mousedown={focus.keep_on_floor(event)}
   >
     <header><h1>"The Hole " <span>"Keeps Growing"</span></h1></header>
     <Scoreboard/>

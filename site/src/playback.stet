@@ -1,4 +1,5 @@
 // Shows a shot as it plays out: the slide, then the cracks, then the islands, and last any tremor.
+import ./input/double_click
 import ./rules/floor { Cause, Fall }
 import ./rules/game { Game }
 import ./rules/grid { Cell }
@@ -9,8 +10,8 @@ import ./sound
 const breath = 250ms
 const crack_step = 110ms
 
-// A pass takes longer than a double click, so that the second half can't pass for the rival.
-const pass_time = 700ms
+// A pass lasts as long as a double click can, so that the second half can't pass for the rival.
+const pass_time = double_click.time_limit
 
 // These match the lengths of the animations in the board's style sheets.
 const crumble_time = 700ms

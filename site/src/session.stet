@@ -1,5 +1,6 @@
 // The game that's being played.
 import ./aim
+import ./input/focus
 import ./playback
 import ./rules/computer { Search }
 import ./rules/game { Move }
@@ -76,7 +77,7 @@ task follow_other_tabs {
 pub fn start(setup: Setup) {
   switch_to(Round(setup))
   _ = saves.keep(@round)
-  Window.focus("board")
+  focus.give_to_floor()
 }
 
 fn switch_to(take next: Round) {

@@ -2,6 +2,7 @@
 import widgets/shortcuts { Command, Listener }
 import ../aim
 import ./floor_presses
+import ./focus
 
 pub type Action = turn(degrees: Int) | push(power: Int) | next_puck | shoot | pass | call_off_pull
 
@@ -33,7 +34,10 @@ pub fn press(event: KeyEvent, commands: [Command<Action>]) {
     :next_puck => aim.pick_next()
     // A key that's still held from the last turn mustn't take the next player's shot.
     :shoot => if not event.repeat { aim.shoot() }
-    :pass => if not event.repeat { aim.pass() }
+    :pass => if not event.repeat and aim.can_pass {
+      focus.give_to_floor()
+      aim.pass()
+    }
     :call_off_pull => floor_presses.call_off_pull()
   }
 }

@@ -1,7 +1,7 @@
 // Sliders for lining up a shot exactly.
 import ../aim
 import ../board/pucks { Spots }
-import ../input/presses
+import ../input/button_presses
 import ../rules/slide { full_power, least_power }
 import ../session
 
@@ -46,26 +46,11 @@ pub view Controls() {
       on.input={aim.set_power(value)}
     />
     <span class="figure">"{@power}%"</span>
-    // A press that does nothing doesn't take the focus either.
-    <div
-      class="moves"
-      role="presentation"
-      on.mousedown={if not presses.is_meant(event) { event.prevent_default() }}
-    >
-      <button class="shoot" on.click={if presses.is_meant(event) { shoot() }}>
-        "Shoot"
-      </button>
+    <div class="moves" role="presentation" on.mousedown={button_presses.deny_focus_if_stray(event)}>
+      <button class="shoot" on.click={button_presses.shoot(event)}>"Shoot"</button>
       if session.round.setup is :duel(_) {
-        <button class="pass" on.click={if presses.is_meant(event) { aim.pass() }}>
-          "Pass"
-        </button>
+        <button class="pass" on.click={button_presses.pass(event)}>"Pass"</button>
       }
     </div>
   </fieldset>
-}
-
-// The button is about to be disabled, which would leave the keyboard's focus nowhere.
-fn shoot() {
-  Window.focus("board")
-  aim.shoot()
 }

@@ -3,7 +3,7 @@ import icons { Icon }
 import ../dialogs/help { Help }
 import ../dialogs/new_game { NewGame }
 import ../dialogs/tricks { Tricks }
-import ../input/presses
+import ../input/button_presses
 import ../saves
 import ../sound
 
@@ -14,7 +14,7 @@ pub view Toolbar() {
 
   fn close() {
     @opened = :nothing
-    presses.note_dialog_closed()
+    button_presses.note_dialog_closed()
   }
 
   <nav class="toolbar" aria-label="Game">
