@@ -40,6 +40,9 @@ pub fn Scene.during(slide: Slide) -> Scene {
   }
 }
 
+// Each puck that's moving has a streak.
+pub fn Scene.have_pucks_stopped(self) -> Bool { @streaks.is_empty() }
+
 pub fn Scene.crumble(edit self, cells: [Cell]) {
   for cell in cells { @crumbled.push(loosen(edit @floor, cell)) }
 }

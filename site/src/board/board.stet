@@ -47,7 +47,7 @@ pub view Board() {
     for puck in session.scene.pucks {
       <Piece puck={puck} strength={session.scene.floor.tiles[puck.cell()]} spots={spots_on(puck)}/>
     }
-    if session.scene.streaks.is_empty() { <CoveredNumbers scene={session.scene}/> }
+    <CoveredNumbers scene={session.scene}/>
     if aim.is_untouched and aim.puck is some(picked) and picked.team == :red {
       <Coach puck={picked}/>
     }

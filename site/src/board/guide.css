@@ -5,9 +5,9 @@ polyline { fill: none; stroke-linecap: round; stroke-linejoin: round; stroke-das
 .casing { stroke: var(--team-dark); stroke-width: 8.5 }
 .track { stroke: var(--team); stroke-width: 5.5 }
 
-.ghost { fill: var(--team); fill-opacity: 0.35; stroke: var(--team-dark); stroke-width: 2 }
+.ghost { fill: var(--team); fill-opacity: 0.35; stroke: var(--team-dark) }
 .warning { stroke: #fff; stroke-width: 5; stroke-linecap: round }
-.arrow { fill: #fff; stroke: #1a1426; stroke-width: 2; stroke-linejoin: round }
+.arrow { fill: #fff; stroke: #1a1426; stroke-linejoin: round }
 
 text {
   fill: #fff;

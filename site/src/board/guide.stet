@@ -3,7 +3,30 @@ import ../rules/floor { Floor }
 import ../rules/forecast { Forecast }
 import ../rules/grid { Cell }
 import ../rules/puck { cell_under }
-import ./scale { moved_to, moved_to_cell, point }
+import ../rules/vector { Vector }
+import ./cover { Cover }
+import ./scale { moved_to, moved_to_cell, point, tile_size }
+
+const outline = 2.0
+const ghost_size = 22.0
+
+// The arrow points up from the puck that's hit. From a puck in the middle of its tile, it stops
+// short of the next tile's number.
+const arrow_tail = -20.0
+const arrow_neck = -33.0
+const arrow_tip = -48.0
+
+const arrow_corners = [
+  Vector { x: -3.0, y: arrow_tail },
+  Vector { x: -3.0, y: arrow_neck },
+  Vector { x: -10.0, y: arrow_neck },
+  Vector { x: 0.0, y: arrow_tip },
+  Vector { x: 10.0, y: arrow_neck },
+  Vector { x: 3.0, y: arrow_neck },
+  Vector { x: 3.0, y: arrow_tail },
+]
+
+const arrow_path = "M{arrow_corners.map(corner => "{corner.x} {corner.y}").join("L")}Z"
 
 // These go beneath a tremor's marks, and the rest of the guide goes above them.
 pub view Stripes(forecast: Forecast) {
@@ -22,14 +45,14 @@ pub view Guide(forecast: Forecast, floor: Floor) {
       <Number cell={cell} floor={floor}/>
     }
     <g transform={moved_to(forecast.end)}>
-      <circle class="ghost" r="22"/>
+      <circle class="ghost" r={ghost_size} stroke-width={outline}/>
       if forecast.ending == :falls { <path class="warning" d="M-10 -10L10 10M10 -10L-10 10"/> }
     </g>
-    // From a puck in the middle of its tile, the arrow stops short of the next tile's number.
     if forecast.ending is :hits(place, direction) {
       <path
         class="arrow"
-        d="M-3 -20V-33H-10L0 -48L10 -33H3V-20Z"
+        d={arrow_path}
+        stroke-width={outline}
         transform="{moved_to(place)} rotate({direction.degrees()})"
       />
     }
@@ -37,6 +60,15 @@ pub view Guide(forecast: Forecast, floor: Floor) {
 
   // Like a puck, the ghost shows the number of the tile that it covers.
   <Number cell={cell_under(forecast.end)} floor={floor}/>
+}
+
+// These are for the ghost and any arrow.
+pub fn guide_covers(forecast: Forecast) -> List<Cover> {
+  ghost = Cover(forecast.end, ghost_size + outline / 2.0)
+  :hits(place, direction) = forecast.ending else return [ghost]
+  middle = Vector { y: (arrow_tail + arrow_tip) / 2.0 }
+  reach = arrow_corners.map(corner => (corner - middle).length()).max() else panic("no corners")
+  [ghost, Cover(place + direction * (middle.length() / tile_size), reach + outline / 2.0)]
 }
 
 pub view Number(cell: Cell, floor: Floor) {

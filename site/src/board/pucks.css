@@ -14,11 +14,11 @@ text { fill: #fff; font-size: 18px; font-weight: 700; text-anchor: middle }
 
 @keyframes sink { to { scale: 0.1; rotate: 200deg; opacity: 0 } }
 
-.halo { fill: #fff; stroke: var(--team); stroke-width: 3 }
+.halo { fill: #fff; stroke: var(--team) }
 .pulse { fill: none }
 
 @media (prefers-reduced-motion: no-preference) {
   .pulse { animation: pulse 1.6s ease-out infinite }
 }
 
-@keyframes pulse { to { scale: 1.5; opacity: 0 } }
+@keyframes pulse { to { scale: var(--growth); opacity: 0 } }

@@ -1,9 +1,18 @@
 // Draws the pucks.
 import ../rules/floor { Strength }
 import ../rules/puck { Puck, center_of, radius }
+import ../rules/vector { Vector }
+import ./cover { Cover }
 import ./scale { moved_to, tile_size }
 
 const size = radius * tile_size
+const shadow_size = size + 1.0
+const shadow_offset = Vector { x: 1.5, y: 5.0 }
+
+const halo_size = size + 6.0
+const halo_drop = 1.0
+const halo_outline = 3.0
+const pulse_growth = 1.5
 
 // A puck hides its tile's number, so it shows that `strength` on its own cap. With no tile, it
 // tips into the middle of the gap and falls.
@@ -15,7 +24,7 @@ pub view Piece(puck: Puck, strength: Strength?, spots: Int = 0) {
       class.sinking={strength is none}
       style.translate={if strength is none { "{drift.x}px {drift.y}px" } else { "0px 0px" }}
     >
-      <circle class="shadow" cx="1.5" cy="5" r={size + 1.0}/>
+      <circle class="shadow" cx={shadow_offset.x} cy={shadow_offset.y} r={shadow_size}/>
       <circle class="edge" cy="2.5" r={size}/>
       <circle class="body" r={size}/>
       <circle class="band" r="17.5" pathLength="24"/>
@@ -24,6 +33,11 @@ pub view Piece(puck: Puck, strength: Strength?, spots: Int = 0) {
       if strength is some(number) { <text y="6.3">"{number}"</text> }
     </g>
   </g>
+}
+
+// No part of a puck reaches as far as its shadow.
+pub fn piece_cover(puck: Puck) -> Cover {
+  Cover(puck.position, shadow_offset.length() + shadow_size)
 }
 
 // These match a puck with its button in the picker. They keep to the ring around the cap, so they
@@ -36,8 +50,12 @@ pub view Spots(count: Int) {
 
 // Marks the puck that's about to be shot.
 pub view Halo(puck: Puck) {
-  <g data-team={puck.team.name} transform={moved_to(puck.position)}>
-    <circle class="halo" cy="1" r={size + 6.0}/>
-    <circle class="halo pulse" cy="1" r={size + 6.0}/>
+  <g data-team={puck.team.name} transform={moved_to(puck.position)} stroke-width={halo_outline}>
+    <circle class="halo" cy={halo_drop} r={halo_size}/>
+    <circle class="halo pulse" cy={halo_drop} r={halo_size} style.--growth={pulse_growth}/>
   </g>
+}
+
+pub fn halo_cover(puck: Puck) -> Cover {
+  Cover(puck.position, (halo_drop + halo_size + halo_outline / 2.0) * pulse_growth)
 }
