@@ -5,8 +5,8 @@ import ../input/keys
 import ../rules/puck { Puck }
 import ../session
 import ./coach { Coach }
-import ./guide { Guide, Stripes }
-import ./numbers { CoveredNumbers }
+import ./guide { Stripes }
+import ./numbers { Overlay, covered_cells }
 import ./omens { Count, MarkedTiles }
 import ./pucks { Halo, Piece }
 import ./room { Depths, Paints, Wall }
@@ -41,13 +41,21 @@ pub view Board() {
     <Marks scene={session.scene}/>
     if aim.forecast is some(forecast) { <Stripes forecast={forecast}/> }
     <MarkedTiles cells={session.marked}/>
-    if aim.forecast is some(forecast) { <Guide forecast={forecast} floor={session.game.floor}/> }
-    if floor_presses.pull is some(pull) { <Sling pull={pull}/> }
-    if aim.puck is some(picked) { <Halo puck={picked}/> }
-    for puck in session.scene.pucks {
-      <Piece puck={puck} strength={session.scene.floor.tiles[puck.cell()]} spots={spots_on(puck)}/>
-    }
-    <CoveredNumbers scene={session.scene}/>
+    <Overlay
+      floor={session.scene.floor}
+      forecast={aim.forecast}
+      covered={covered_cells(session.scene)}
+    >
+      if floor_presses.pull is some(pull) { <Sling pull={pull}/> }
+      if aim.puck is some(picked) { <Halo puck={picked}/> }
+      for puck in session.scene.pucks {
+        <Piece
+          puck={puck}
+          strength={session.scene.floor.tiles[puck.cell()]}
+          spots={spots_on(puck)}
+        />
+      }
+    </Overlay>
     if aim.is_untouched and aim.puck is some(picked) and picked.team == :red {
       <Coach puck={picked}/>
     }

@@ -8,14 +8,3 @@ polyline { fill: none; stroke-linecap: round; stroke-linejoin: round; stroke-das
 .ghost { fill: var(--team); fill-opacity: 0.35; stroke: var(--team-dark) }
 .warning { stroke: #fff; stroke-width: 5; stroke-linecap: round }
 .arrow { fill: #fff; stroke: #1a1426; stroke-linejoin: round }
-
-text {
-  fill: #fff;
-  stroke: #1a1426;
-  stroke-width: 6;
-  stroke-linejoin: round;
-  paint-order: stroke;
-  font-size: 23px;
-  font-weight: 650;
-  text-anchor: middle;
-}

@@ -1,8 +1,6 @@
 // Draws the forecast of the shot that's being lined up.
-import ../rules/floor { Floor }
 import ../rules/forecast { Forecast }
 import ../rules/grid { Cell }
-import ../rules/puck { cell_under }
 import ../rules/vector { Vector }
 import ./cover { Cover }
 import ./scale { moved_to, moved_to_cell, point, tile_size }
@@ -34,16 +32,14 @@ pub view Stripes(forecast: Forecast) {
   for cell in forecast.doomed key cell { <Square class="doomed" cell={cell}/> }
 }
 
-pub view Guide(forecast: Forecast, floor: Floor) {
+// The children go above the line, and beneath the ghost and the arrow.
+pub view Guide(forecast: Forecast, children: view()) {
   line = forecast.path.map(point).join(" ")
 
   <g class="guide">
     <polyline class="casing" points={line}/>
     <polyline class="track" points={line}/>
-    // The line and the stripes would hide these tiles' numbers, so they're written again on top.
-    for cell in Set.of(forecast.crossed + forecast.doomed) key cell {
-      <Number cell={cell} floor={floor}/>
-    }
+    children()
     <g transform={moved_to(forecast.end)}>
       <circle class="ghost" r={ghost_size} stroke-width={outline}/>
       if forecast.ending == :falls { <path class="warning" d="M-10 -10L10 10M10 -10L-10 10"/> }
@@ -57,9 +53,6 @@ pub view Guide(forecast: Forecast, floor: Floor) {
       />
     }
   </g>
-
-  // Like a puck, the ghost shows the number of the tile that it covers.
-  <Number cell={cell_under(forecast.end)} floor={floor}/>
 }
 
 // These are for the ghost and any arrow.
@@ -69,12 +62,6 @@ pub fn guide_covers(forecast: Forecast) -> List<Cover> {
   middle = Vector { y: (arrow_tail + arrow_tip) / 2.0 }
   reach = arrow_corners.map(corner => (corner - middle).length()).max() else panic("no corners")
   [ghost, Cover(place + direction * (middle.length() / tile_size), reach + outline / 2.0)]
-}
-
-pub view Number(cell: Cell, floor: Floor) {
-  if floor.tiles[cell] is some(strength) {
-    <text y="8" transform={moved_to_cell(cell)}>"{strength}"</text>
-  }
 }
 
 view Square(cell: Cell, ...rect) {

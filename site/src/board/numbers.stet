@@ -1,18 +1,44 @@
-// Writes a tile's number again, on top, where a puck or the guide reaches over it.
+// Keeps the tiles' numbers readable, by writing them again above whatever would hide them.
 import ../aim
 import ../input/floor_presses
+import ../rules/floor { Floor }
+import ../rules/forecast { Forecast }
 import ../rules/grid { Cell }
+import ../rules/puck { cell_under }
 import ../scene { Scene }
-import ./guide { Number, guide_covers }
+import ./guide { Guide, guide_covers }
 import ./pucks { halo_cover, piece_cover }
+import ./scale { moved_to_cell }
 import ./sling { grip_cover }
 
-pub view CoveredNumbers(scene: Scene) {
-  for cell in covered_cells(scene) key cell { <Number cell={cell} floor={scene.floor}/> }
+// Draws any guide, and then the children, which are the pucks and all that goes with them. The
+// numbers go in between, and those of the `covered` tiles go on top.
+pub view Overlay(floor: Floor, forecast: Forecast?, covered: [Cell] = [], children: view()) {
+  if forecast is some(shown) {
+    // The line and the stripes would hide these.
+    <Guide forecast={shown}>
+      for cell in Set.of(shown.crossed + shown.doomed) key cell {
+        <Number cell={cell} floor={floor}/>
+      }
+    </Guide>
+
+    // Like a puck, the ghost always shows the number of its tile.
+    ghost_cell = cell_under(shown.end)
+    if not covered.has(ghost_cell) { <Number cell={ghost_cell} floor={floor}/> }
+  }
+
+  children()
+  for cell in covered key cell { <Number cell={cell} floor={floor}/> }
 }
 
-// The tiles whose numbers have to go on top of everything, once the pucks have stopped.
-fn covered_cells(scene: Scene) -> List<Cell> {
+view Number(cell: Cell, floor: Floor) {
+  if floor.tiles[cell] is some(strength) {
+    <text y="8" transform={moved_to_cell(cell)}>"{strength}"</text>
+  }
+}
+
+// The tiles whose numbers a puck, its ring or the guide reaches over, once the pucks have stopped.
+pub fn covered_cells(scene: Scene) -> List<Cell> {
   if not scene.have_pucks_stopped() { return [] }
 
   var covers = scene.pucks.map(piece_cover)

@@ -108,6 +108,12 @@ test "between the shots of drawn games, every number can be read, whichever puck
   expect covered >= 20
 }
 
+test "the number beneath the guide's ghost is written again just once" {
+  tab = open_game()
+  line_up(tab, 2, 0, 10)
+  expect tab.texts(css("#board text[transform='translate(270.0 390.0)']")) == ["2"]
+}
+
 test "the guide that Rafts opens with hides no number" {
   tab = open_game(floor: "Rafts")
   expect tab.count(css(".arrow")) == 1

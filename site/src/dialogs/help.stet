@@ -1,7 +1,8 @@
 // The rules, with pictures that the game's own code works out.
 import widgets/dialog { Dialog }
 import widgets/shortcuts { Sheet }
-import ../board/guide { Guide, Stripes }
+import ../board/guide { Stripes }
+import ../board/numbers { Overlay }
 import ../board/omens { MarkedTiles }
 import ../board/pucks { Piece }
 import ../board/tiles { Tiles }
@@ -84,10 +85,11 @@ view Lesson(
       <Tiles floor={game.floor}/>
       <Stripes forecast={forecast}/>
       <MarkedTiles cells={game.marked()}/>
-      <Guide forecast={forecast} floor={game.floor}/>
-      for puck in game.pucks {
-        <Piece puck={puck} strength={game.floor.tiles[puck.cell()]}/>
-      }
+      <Overlay floor={game.floor} forecast={forecast}>
+        for puck in game.pucks {
+          <Piece puck={puck} strength={game.floor.tiles[puck.cell()]}/>
+        }
+      </Overlay>
     </svg>
     <figcaption>children()</figcaption>
   </figure>

@@ -7,6 +7,7 @@ test "the help's pictures show what their captions say" with test_tabs {
   expect tab.count(css("figure:nth-child(1) .crossed")) == 3
   expect [1, 2, 3, 4].map(n => tab.count(css("figure:nth-child({n}) .marked"))) == [0, 0, 0, 4]
   expect tab.count(css("figure:nth-child(4) .doomed")) == 4
+  expect tab.texts(css("figure:nth-child(1) svg > text")) == ["4"]
   tab.click("Got it")
   expect tab.count(role(:dialog)) == 0
 }
