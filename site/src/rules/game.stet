@@ -66,6 +66,9 @@ pub fn Game.slide(self, shot: Shot) -> Slide {
   Slide(@floor, @pucks, shot)
 }
 
+// Whether the next move brings a tremor, unless it costs a puck.
+fn Game.is_tremor_due(self) -> Bool { @countdown == 1 }
+
 // The tiles that the next shot's tremor would take.
 pub fn Game.marked(self) -> List<Cell> {
   claim every cell: Cell {
@@ -76,7 +79,7 @@ pub fn Game.marked(self) -> List<Cell> {
   }
 
   var marked = List<Cell>()
-  if @countdown != 1 { return marked }
+  if not @is_tremor_due() { return marked }
   for cell in 0..cell_count {
     if @floor.has_tile(cell) and @floor.is_on_rim(cell) { marked.push(cell) }
   }
@@ -84,7 +87,69 @@ pub fn Game.marked(self) -> List<Cell> {
   marked
 }
 
-// The game once a move has played out, with its count untouched, or none if it isn't allowed.
+// The stages of a move, which give both the next game and the tiles that fall on the way.
+pub type Aftermath {
+  // The floor as the pucks stop, before anything falls. A pass has none.
+  worn: Floor?,
+  // The game once that has collapsed, with its count untouched.
+  settled: Game,
+  // The floor as a tremor then breaks it, if one comes.
+  shaken: Floor? = none,
+  next_countdown: Countdown? = none,
+}
+  // A tremor brings no tile back.
+  claim if @shaken is some(floor) {
+    every cell: Cell { @settled.floor.has_tile(cell) or not floor.has_tile(cell) }
+  }
+
+// Plays a move out, or gives none if it isn't allowed. This alone decides whether a tremor comes.
+pub fn Game.aftermath(self, move: Move) -> Aftermath? {
+  (worn, settled) = try @settle(move)
+  countdown = @countdown else return Aftermath { worn, settled }
+  if settled.pucks.size < @pucks.size {
+    Aftermath { worn, settled, next_countdown: full_countdown }
+  } else if @is_tremor_due() {
+    shaken = settled.floor.shaken(@marked())
+    Aftermath { worn, settled, shaken, next_countdown: full_countdown }
+  } else {
+    Aftermath { worn, settled, next_countdown: countdown - 1 }
+  }
+}
+
+// An aftermath's `worn` and `settled`.
+fn Game.settle(self, move: Move) -> (Floor?, Game)? {
+  if @outcome() is not none { return none }
+  :shot(shot) = move else return (none, Game { ..copy self, turn: @turn.rival() })
+  if not @allows(shot) { return none }
+  slide = @slide(shot).finished()
+  worn = slide.worn_floor()
+  settled = Game(worn, slide.pucks, @turn.rival(), countdown: @countdown)
+
+  // This step keeps the search short.
+  prove every cell: Cell {
+    settled.floor.tiles[cell] is none
+      or (settled.floor.tiles[cell] == worn.tiles[cell] and settled.floor.tiles[cell] != 0)
+  }
+
+  proof survivors_stay_apart(slide.pucks, @floor, settled.floor)
+  (worn, settled)
+}
+
+// The tiles that fall to the shot itself, and why.
+pub fn Aftermath.shot_falls(self) -> List<Fall> { @worn?.falls() else [] }
+
+// The tiles that fall to the tremor, or none if there isn't one.
+pub fn Aftermath.tremor_falls(self) -> List<Fall>? { @shaken?.falls() }
+
+pub fn Aftermath.next_game(self) -> Game {
+  shaken = @shaken else return Game { ..copy @settled, countdown: @next_countdown }
+  next = Game(shaken, @settled.pucks, @settled.turn, countdown: @next_countdown)
+  proof survivors_stay_apart(@settled.pucks, @settled.floor, next.floor)
+  next
+}
+
+// The game once a move has played out, with its count untouched, or none if it isn't allowed. The
+// claims about tremors start from this.
 pub fn Game.before_tremor(self, move: Move) -> Game? {
   claim if result is some(next) { next.countdown == @countdown }
   claim (result is not none)
@@ -139,21 +204,7 @@ pub fn Game.before_tremor(self, move: Move) -> Game? {
 
   claim if result is some(next) { next.pucks.size <= @pucks.size }
 
-  if @outcome() is not none { return none }
-  :shot(shot) = move else return Game { ..copy self, turn: @turn.rival() }
-  if not @allows(shot) { return none }
-  slide = @slide(shot).finished()
-  next = Game(@floor.worn(slide.crossings), slide.pucks, @turn.rival(), countdown: @countdown)
-
-  // This step keeps the search short.
-  spec worn = @floor.worn(slide.crossings)
-  prove every cell: Cell {
-    next.floor.tiles[cell] is none
-      or (next.floor.tiles[cell] == worn.tiles[cell] and next.floor.tiles[cell] != 0)
-  }
-
-  proof survivors_stay_apart(slide.pucks, @floor, next.floor)
-  next
+  @aftermath(move)?.settled
 }
 
 // The game after a move and any tremor that it brings, or none if that move isn't allowed.
@@ -175,7 +226,8 @@ pub fn Game.after(self, move: Move) -> Game? {
     next.countdown == if settled.pucks.size < @pucks.size or count == 1 { 5 } else { count - 1 }
   }
 
-  // A tremor breaks the tiles that were marked before the shot, and the old rules do the rest.
+  // A tremor breaks the tiles that were marked before the shot, and the floor then collapses as it
+  // does after any shot.
   claim if result is some(next) and @before_tremor(move) is some(settled) {
     if @countdown == 1 and settled.pucks.size == @pucks.size {
       next.floor == settled.floor.shaken(@marked()).collapsed()
@@ -221,14 +273,7 @@ pub fn Game.after(self, move: Move) -> Game? {
       }
   }
 
-  settled = try @before_tremor(move)
-  countdown = @countdown else return settled
-  if settled.pucks.size < @pucks.size { return Game { ..settled, countdown: full_countdown } }
-  if countdown > 1 { return Game { ..settled, countdown: countdown - 1 } }
-  next =
-    Game(settled.floor.shaken(@marked()), settled.pucks, settled.turn, countdown: full_countdown)
-  proof survivors_stay_apart(settled.pucks, settled.floor, next.floor)
-  next
+  @aftermath(move)?.next_game()
 }
 
 // The tiles that a move's tremor takes, and why, or none if it brings no tremor.
@@ -246,8 +291,7 @@ pub fn Game.tremor(self, move: Move) -> List<Fall>? {
     }
   }
 
-  if @countdown != 1 { return none }
-  settled = try @before_tremor(move)
-  if settled.pucks.size < @pucks.size { return none }
-  settled.floor.shaken(@marked()).falls()
+  // The guide asks at every change of aim, and most turns needn't be played out for the answer.
+  if not @is_tremor_due() { return none }
+  (try @aftermath(move)).tremor_falls()
 }

@@ -2,8 +2,7 @@
 import json { Json }
 import ./arena { Arena }
 import ./computer { Level }
-import ./floor { Fall }
-import ./game { Game, Move, the_end_comes_closer }
+import ./game { Aftermath, Game, Move, the_end_comes_closer }
 import ./puck { Team }
 import ./saved_shot { SavedShot }
 import ./trick { Trick }
@@ -54,6 +53,19 @@ pub data Report {
   tremor: Int?,
   red_lost: Int,
   gold_lost: Int,
+}
+
+fn Report.new(before: Game, move: Move, aftermath: Aftermath, after: Game) -> Report {
+  falls = aftermath.shot_falls()
+  Report {
+    move,
+    team: before.turn,
+    crumbled: falls.count(fall => fall.cause != :cut_off),
+    cut_off: falls.count(fall => fall.cause == :cut_off),
+    tremor: aftermath.tremor_falls()?.size,
+    red_lost: before.count(:red) - after.count(:red),
+    gold_lost: before.count(:gold) - after.count(:gold),
+  }
 }
 
 pub fn Report.lost_by(self, team: Team) -> Int {
@@ -210,21 +222,9 @@ pub fn Round.after(self, move: Move) -> Round? {
   }
 
   if @is_over() or (move is :pass and not @setup.lets_pass(@game.turn)) { return none }
-  next = try @game.after(move)
-  falls: List<Fall> = match move {
-    :shot(shot) => @game.slide(shot).finished().worn_floor().falls()
-    :pass => []
-  }
-
-  report = Report {
-    move,
-    team: @game.turn,
-    crumbled: falls.count(fall => fall.cause != :cut_off),
-    cut_off: falls.count(fall => fall.cause == :cut_off),
-    tremor: @game.tremor(move)?.size,
-    red_lost: @game.count(:red) - next.count(:red),
-    gold_lost: @game.count(:gold) - next.count(:gold),
-  }
+  aftermath = try @game.aftermath(move)
+  next = aftermath.next_game()
+  report = Report(@game, move, aftermath, next)
 
   if @game.countdown is not none {
     proof the_end_comes_closer(@game, move, next, 80 - @reports.size)
