@@ -1,23 +1,23 @@
-// What the browser keeps between visits. A game is kept as its shots, and played through again when
+// What the browser keeps between visits. A game is kept as its moves, and played through again when
 // the page opens, so nothing in storage can make a position that breaks the rules.
 import json { Json }
 import storage
 import ./rules/round { Duel, Round, Setup }
-import ./rules/saved_shot { SavedShot }
+import ./rules/saved_move { SavedMove }
 import ./rules/trick { Trick }
 
 data Saved {
   setup: Setup = :duel(Duel {}),
-  shots: List<SavedShot> = [],
+  moves: List<SavedMove> = [],
   last_duel: Duel = Duel {},
   solved: List<Trick> = [],
   is_muted: Bool = false,
   seed: Int = 0,
 }
 
-Saved is Json
+Saved is Json { moves as "shots" }
 
-fn Saved.game(self) -> (Setup, List<SavedShot>, Int) { (@setup, @shots, @seed) }
+fn Saved.game(self) -> (Setup, List<SavedMove>, Int) { (@setup, @moves, @seed) }
 
 const first_visit = Saved { setup: :duel(Duel { has_tremors: true }) }
 
@@ -62,14 +62,14 @@ pub live is_muted = @saved.value.is_muted
 
 pub fn toggle_sound() { @saved.change(it => it.is_muted = not it.is_muted) }
 
-pub fn round() -> Round { Round.replayed(@saved.value.setup, @saved.value.shots) }
+pub fn round() -> Round { Round.replayed(@saved.value.setup, @saved.value.moves) }
 
 pub fn catch_up() -> Round {
   note_game()
   round()
 }
 
-// A new game replaces whatever is saved. One that has shots is refused if this tab is behind, since
+// A new game replaces whatever is saved. One that has moves is refused if this tab is behind, since
 // it would erase what another tab has played.
 pub fn keep(latest: Round) -> Bool {
   @saved.read_again()
@@ -78,7 +78,7 @@ pub fn keep(latest: Round) -> Bool {
   seed = Random.below(1_000_000)
   @saved.change(it => {
     it.setup = latest.setup
-    it.shots = latest.saved_shots()
+    it.moves = latest.saved_moves()
     it.seed = seed
     if latest.setup is :duel(duel) { it.last_duel = Duel { ..duel, first: :red } }
     if latest.solved_trick() is some(trick) and not it.solved.has(trick) { it.solved.push(trick) }

@@ -13,7 +13,7 @@ import ./room { Depths, Paints, Wall }
 import ./scale { picture_size, wall_width }
 import ./sling { Sling }
 import ./tiles { Tiles }
-import ./wreckage { Falling, Marks }
+import ./wreckage { Falling, Traces }
 
 pub view Board() {
   <svg
@@ -38,7 +38,7 @@ pub view Board() {
     <Falling scene={session.scene}/>
     <Tiles floor={session.scene.floor}/>
     <Wall/>
-    <Marks scene={session.scene}/>
+    <Traces scene={session.scene}/>
     if aim.forecast is some(forecast) { <Stripes forecast={forecast}/> }
     <MarkedTiles cells={session.marked}/>
     <Overlay

@@ -42,9 +42,9 @@ pub view Guide(forecast: Forecast, children: view()) {
     children()
     <g transform={moved_to(forecast.end)}>
       <circle class="ghost" r={ghost_size} stroke-width={outline}/>
-      if forecast.ending == :falls { <path class="warning" d="M-10 -10L10 10M10 -10L-10 10"/> }
+      if forecast.fate == :falls { <path class="warning" d="M-10 -10L10 10M10 -10L-10 10"/> }
     </g>
-    if forecast.ending is :hits(place, direction) {
+    if forecast.fate is :hits(place, direction) {
       <path
         class="arrow"
         d={arrow_path}
@@ -58,7 +58,7 @@ pub view Guide(forecast: Forecast, children: view()) {
 // These are for the ghost and any arrow.
 pub fn guide_covers(forecast: Forecast) -> List<Cover> {
   ghost = Cover(forecast.end, ghost_size + outline / 2.0)
-  :hits(place, direction) = forecast.ending else return [ghost]
+  :hits(place, direction) = forecast.fate else return [ghost]
   middle = Vector { y: (arrow_tail + arrow_tip) / 2.0 }
   reach = arrow_corners.map(corner => (corner - middle).length()).max() else panic("no corners")
   [ghost, Cover(place + direction * (middle.length() / tile_size), reach + outline / 2.0)]

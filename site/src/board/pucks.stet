@@ -48,7 +48,7 @@ pub view Spots(count: Int) {
   }
 }
 
-// Marks the puck that's about to be shot.
+// Rings the puck that's about to be shot.
 pub view Halo(puck: Puck) {
   <g data-team={puck.team.name} transform={moved_to(puck.position)} stroke-width={halo_outline}>
     <circle class="halo" cy={halo_drop} r={halo_size}/>

@@ -1,4 +1,4 @@
-// Draws the marks that a shot leaves for a moment, and the tiles as they fall.
+// Draws the traces that a shot leaves for a moment, and the tiles as they fall.
 import ../scene { LooseTile, Scene }
 import ./pucks { Piece }
 import ./scale { moved_to, moved_to_cell, point }
@@ -36,7 +36,7 @@ view Shards(tile: LooseTile) {
   </g>
 }
 
-pub view Marks(scene: Scene) {
+pub view Traces(scene: Scene) {
   for i, cell in scene.crossings key i {
     <rect
       class="scuff"

@@ -30,6 +30,6 @@ pub fn made_safe(usual: Shot, game: Game) -> Shot {
   weakest.first_where(shot => not is_shown_falling(shot, game)) else usual
 }
 
-fn is_shown_falling(shot: Shot, game: Game) -> Bool { Forecast(game, shot).ending == :falls }
+fn is_shown_falling(shot: Shot, game: Game) -> Bool { Forecast(game, shot).fate == :falls }
 
 fn degrees_between(a: Heading, b: Heading) -> Int { min((a - b).abs(), 360 - (a - b).abs()) }

@@ -5,14 +5,15 @@ import ./grid { Cell }
 import ./slide { Shot, Slide }
 import ./vector { Vector }
 
-pub type Ending = stops | falls | hits(place: Vector, direction: Vector)
+// What becomes of the puck that's shot, as far as the forecast goes.
+pub type Fate = stops | falls | hits(place: Vector, direction: Vector)
 
 // The `doomed` tiles fall whatever happens after a hit, since more wear can only bring down more.
 // A hit may cost a puck and call a tremor off, so they only take in the tremor if there's no hit.
 pub data Forecast {
   path: List<Vector>,
   end: Vector,
-  ending: Ending,
+  fate: Fate,
   crossed: List<Cell>,
   doomed: List<Cell>,
 }
@@ -27,7 +28,7 @@ pub fn Forecast.new(game: Game, shot: Shot) -> Forecast {
   var falls = slide.worn_floor().falls()
   if hit is none and game.tremor(:shot(shot)) is some(more) { falls += more }
   doomed = falls.map(fall => fall.cell)
-  ending: Ending = if hit is some(knock) {
+  fate: Fate = if hit is some(knock) {
     knock
   } else if doomed.has(puck.cell()) or not game.floor.has_tile(puck.cell()) {
     :falls
@@ -39,11 +40,11 @@ pub fn Forecast.new(game: Game, shot: Shot) -> Forecast {
   bank_count = slide.bumps.find_where(bump => bump.obstacle != :wall) else slide.bumps.size
   banks = slide.bumps[..bank_count].map(bump => bump.place)
   path = [game.pucks[shooter].position] + banks + [puck.position]
-  Forecast { path, end: puck.position, ending, crossed: slide.crossings, doomed }
+  Forecast { path, end: puck.position, fate, crossed: slide.crossings, doomed }
 }
 
 // The direction is the knock's, since by the end of its tick the puck may have fallen or bounced.
-fn first_hit(game: Game, slide: Slide) -> Ending? {
+fn first_hit(game: Game, slide: Slide) -> Fate? {
   bump = try slide.bumps.first_where(bump => bump.obstacle != :wall)
   struck = game.pucks.first_where(puck => bump.obstacle == :puck(puck.id))
     else panic("there's no such puck")

@@ -11,7 +11,7 @@ test "a forecast follows a bank shot, and stops at the first puck" {
   forecast = Forecast(game, Shot { puck: 0, heading: 270, power: 100 })
   expect forecast.path.map(place => place.x.round()) == [2.0, 0.0, 4.0]
   expect forecast.crossed == [1, 0, 1, 2]
-  expect forecast.ending is :hits(place, direction) and place.x == 4.5 and direction.x > 0.99
+  expect forecast.fate is :hits(place, direction) and place.x == 4.5 and direction.x > 0.99
 }
 
 test "a forecast's line doesn't take in the bank of a puck that's struck against the wall" {
@@ -25,14 +25,14 @@ test "a forecast's arrow points into the hole, when the puck that's hit is right
   on_the_edge = Puck { id: 1, team: :gold, position: Vector { x: 3.99, y: 0.5 } }
   game = Game(patched(["5555."]), [puck_at(0, 0, 0), on_the_edge], :red)
   forecast = Forecast(game, Shot { puck: 0, heading: 90, power: 100 })
-  expect forecast.ending is :hits(_, direction) and direction.degrees() == 90
+  expect forecast.fate is :hits(_, direction) and direction.degrees() == 90
 }
 
 test "a forecast warns of a puck that cuts away its own ground" {
   game =
     Game(patched(["55555", "5..2.", "5.99.", "5...."]), [puck_at(0, 3, 1), puck_at(1, 9, 9)], :red)
   forecast = Forecast(game, Shot { puck: 0, heading: 180, power: 5 })
-  expect forecast.ending == :falls and forecast.doomed == [14, 24, 25]
+  expect forecast.fate == :falls and forecast.doomed == [14, 24, 25]
 }
 
 test "a forecast takes in a tremor, unless the shot hits a puck or costs one" {
@@ -46,7 +46,7 @@ test "a forecast takes in a tremor, unless the shot hits a puck or costs one" {
 
   forecast = Forecast(game, Shot { puck: 0, heading, power })
   expect forecast.doomed.map(cell => "{cell}").join(" ") == doomed
-    and (forecast.ending == :falls) == does_fall
+    and (forecast.fate == :falls) == does_fall
 }
 
 test "what a forecast promises comes true" (arena: Arena, strokes: List<(u8, Heading, Power)>) {
@@ -65,11 +65,11 @@ test "what a forecast promises comes true" (arena: Arena, strokes: List<(u8, Hea
     expect forecast.doomed.all(cell => game.floor.has_tile(cell) and not next.floor.has_tile(cell))
     crossings = game.slide(shot).finished().crossings
     expect forecast.crossed == crossings[..forecast.crossed.size]
-    if forecast.ending is not :hits(_, _) {
+    if forecast.fate is not :hits(_, _) {
       expect forecast.crossed == crossings
       expect game.floor.tile_count() - next.floor.tile_count() == forecast.doomed.size
       rest = next.pucks.first_where(puck => puck.id == shot.puck)?.position
-      expect rest == if forecast.ending == :falls { none } else { forecast.end }
+      expect rest == if forecast.fate == :falls { none } else { forecast.end }
     }
 
     game = next
@@ -104,7 +104,7 @@ test "the arrow points away from the touch, whatever is just behind the puck tha
   floor = patched(if behind == "a hole" { ["5", "555555.", "555555.", "555555."] } else { ["5"] })
   shot = Shot { puck: 0, heading: way.degrees(), power: rng.between(20, 100) }
   expected = (target - touching_place(start, way, target)) / 0.76
-  expect Forecast(Game(floor, pucks, :red), shot).ending is :hits(place, direction)
+  expect Forecast(Game(floor, pucks, :red), shot).fate is :hits(place, direction)
     and place == target
     and (direction - expected).length() < 1e-6
 }

@@ -4,7 +4,7 @@ import ./arena { Arena }
 import ./computer { Level }
 import ./game { Aftermath, Game, Move, the_end_comes_closer }
 import ./puck { Team }
-import ./saved_shot { SavedShot }
+import ./saved_move { SavedMove }
 import ./trick { Trick }
 
 part proofs/round
@@ -110,13 +110,13 @@ pub fn Round.new(setup: Setup) -> Round {
   Round { setup, game, reports: [] }
 }
 
-pub fn Round.saved_shots(self) -> List<SavedShot> { @reports.map(report => SavedShot(report.move)) }
+pub fn Round.saved_moves(self) -> List<SavedMove> { @reports.map(report => SavedMove(report.move)) }
 
-// The round after as many of these shots as are allowed.
-pub fn Round.replayed(setup: Setup, saved: [SavedShot]) -> Round {
-  // Replaying what any round saved gives that round's game, with none of its shots taken back.
+// The round after as many of these moves as are allowed.
+pub fn Round.replayed(setup: Setup, saved: [SavedMove]) -> Round {
+  // Replaying what any round saved gives that round's game, with none of its moves taken back.
   claim every kept: Round {
-    if kept.setup == setup and kept.saved_shots() == saved {
+    if kept.setup == setup and kept.saved_moves() == saved {
       identical(result.game, kept.game)
         and result.setup == setup
         and result.reports.size == kept.reports.size

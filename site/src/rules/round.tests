@@ -99,7 +99,7 @@ test "tremors end a duel in which both sides only pass, and its save replays" {
   }
 
   for i, report in round.reports { expect (report.tremor is not none) == (i % 5 == 4) }
-  expect Round.replayed(round.setup, round.saved_shots()) == round
+  expect Round.replayed(round.setup, round.saved_moves()) == round
 }
 
 test "without tremors, both sides can pass as often as they like, and nothing changes" {

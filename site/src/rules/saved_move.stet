@@ -4,7 +4,7 @@ import ./game { Move }
 import ./slide { Heading, Power, Shot, Tracking, least_power }
 
 // A save that doesn't name a shot's tracking is from when there was only the one kind.
-pub data SavedShot {
+pub data SavedMove {
   puck: Int,
   heading: Heading,
   power: Power,
@@ -12,20 +12,20 @@ pub data SavedShot {
   is_pass: Bool = false,
 }
 
-SavedShot is Json
+SavedMove is Json
 
-// A pass has a shot's fields, with an id that no puck has. So a release from before passes can
-// still read the save, and its solved tricks, and only stops its replay there.
-const saved_pass = SavedShot { puck: -1, heading: 0, power: least_power, is_pass: true }
+// Every move in a save has a shot's fields. A pass has no use for them, so it fills them in with an
+// id that no puck has, and only `is_pass` is read back.
+const saved_pass = SavedMove { puck: -1, heading: 0, power: least_power, is_pass: true }
 
-pub fn SavedShot.new(move: Move) -> SavedShot {
+pub fn SavedMove.new(move: Move) -> SavedMove {
   claim result.move() == move
 
   :shot(shot) = move else return saved_pass
-  SavedShot { puck: shot.puck, heading: shot.heading, power: shot.power, tracking: shot.tracking }
+  SavedMove { puck: shot.puck, heading: shot.heading, power: shot.power, tracking: shot.tracking }
 }
 
-pub fn SavedShot.move(self) -> Move {
+pub fn SavedMove.move(self) -> Move {
   if @is_pass { return :pass }
   :shot(Shot { puck: @puck, heading: @heading, power: @power, tracking: @tracking })
 }
