@@ -2,14 +2,15 @@
 // the page opens, so nothing in storage can make a position that breaks the rules.
 import json { Json }
 import storage
-import ./rules/round { Duel, Round, Setup }
+import ./rules/round { Round }
 import ./rules/saved_move { SavedMove }
+import ./rules/saved_setup { SavedDuel, SavedSetup }
 import ./rules/trick { Trick }
 
 data Saved {
-  setup: Setup = :duel(Duel {}),
+  setup: SavedSetup = :duel(SavedDuel {}),
   moves: List<SavedMove> = [],
-  last_duel: Duel = Duel {},
+  last_duel: SavedDuel = SavedDuel {},
   solved: List<Trick> = [],
   is_muted: Bool = false,
   seed: Int = 0,
@@ -17,9 +18,12 @@ data Saved {
 
 Saved is Json { moves as "shots" }
 
-fn Saved.game(self) -> (Setup, List<SavedMove>, Int) { (@setup, @moves, @seed) }
+// The part of a save that a tab has to follow, if another tab changes it.
+data SavedGame { setup: SavedSetup, moves: List<SavedMove>, seed: Int }
 
-const first_visit = Saved { setup: :duel(Duel { has_tremors: true }) }
+fn Saved.game(self) -> SavedGame { SavedGame { setup: @setup, moves: @moves, seed: @seed } }
+
+const first_visit = Saved { setup: :duel(SavedDuel { has_tremors: true }) }
 
 live saved = storage.slot("the-hole-keeps-growing", first_visit, on.outside_change: check_game())
 
@@ -28,7 +32,7 @@ var known_game = @saved.value.game()
 
 // This settles the computer's next shot. It's saved along with the position, before any tab starts
 // to think, so they all come to the same shot, however often they're reloaded.
-pub live computers_seed = @known_game.2
+pub live computers_seed = @known_game.seed
 
 // Whether another tab has saved a game since then.
 pub var is_behind = false
@@ -51,18 +55,17 @@ task read_on_waking {
   }
 }
 
-// The choices that the next new game starts from. Tremors are on until someone has chosen.
-pub live last_duel = Duel {
-  ..@saved.value.last_duel,
-  has_tremors: @saved.value.last_duel.has_tremors else true,
-}
+// The choices that the next new game starts from.
+pub live last_duel = @saved.value.last_duel.choices()
 
 pub live solved = @saved.value.solved
 pub live is_muted = @saved.value.is_muted
 
 pub fn toggle_sound() { @saved.change(it => it.is_muted = not it.is_muted) }
 
-pub fn round() -> Round { Round.replayed(@saved.value.setup, @saved.value.moves) }
+pub fn round() -> Round {
+  Round.replayed(@saved.value.setup.setup(), @saved.value.moves)
+}
 
 pub fn catch_up() -> Round {
   note_game()
@@ -71,16 +74,19 @@ pub fn catch_up() -> Round {
 
 // A new game replaces whatever is saved. One that has moves is refused if this tab is behind, since
 // it would erase what another tab has played.
-pub fn keep(latest: Round) -> Bool {
+pub fn keep(latest: Round, is_newly_chosen: Bool = false) -> Bool {
   @saved.read_again()
   if @is_behind and not latest.reports.is_empty() { return false }
 
+  // A round that wasn't just chosen is the known game or its rematch, and is as old as that.
+  predates_tremors = not is_newly_chosen and @known_game.setup.predates_tremors()
+  setup = SavedSetup(latest.setup, predates_tremors)
   seed = Random.below(1_000_000)
   @saved.change(it => {
-    it.setup = latest.setup
+    it.setup = setup
     it.moves = latest.saved_moves()
     it.seed = seed
-    if latest.setup is :duel(duel) { it.last_duel = Duel { ..duel, first: :red } }
+    if setup is :duel(duel) { it.last_duel = SavedDuel { ..duel, first: :red } }
     if latest.solved_trick() is some(trick) and not it.solved.has(trick) { it.solved.push(trick) }
   })
 

@@ -74,9 +74,12 @@ task follow_other_tabs {
   switch_to(saves.catch_up())
 }
 
-pub fn start(setup: Setup) {
+pub fn start(setup: Setup) { begin(setup, is_newly_chosen: true) }
+pub fn play_again() { begin(@round.setup.rematch(), is_newly_chosen: false) }
+
+fn begin(setup: Setup, is_newly_chosen: Bool) {
   switch_to(Round(setup))
-  _ = saves.keep(@round)
+  _ = saves.keep(@round, is_newly_chosen: is_newly_chosen)
   focus.give_to_floor()
 }
 
@@ -87,5 +90,3 @@ fn switch_to(take next: Round) {
   @computers_shot = none
   @round = next
 }
-
-pub fn play_again() { start(@round.setup.rematch()) }

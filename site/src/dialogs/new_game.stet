@@ -54,7 +54,7 @@ pub view NewGame(on.close) {
         role="switch"
         aria-label="Tremors"
         aria-describedby="about-tremors"
-        checked={@duel.has_tremors == true}
+        checked={@duel.has_tremors}
         on.change={@duel.has_tremors = checked}
       />
       <b>"Tremors"</b>

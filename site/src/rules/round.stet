@@ -1,5 +1,4 @@
 // One game from its start, with a report of each shot.
-import json { Json }
 import ./arena { Arena }
 import ./computer { Level }
 import ./game { Aftermath, Game, Move, the_end_comes_closer }
@@ -9,23 +8,14 @@ import ./trick { Trick }
 
 part proofs/round
 
-// The computer, if there is one, plays Gold. A duel that was saved before there were tremors has
-// no choice of them, and is played without.
-pub data Duel {
-  arena: Arena = :well,
-  computer: Level? = :gentle,
-  first: Team = :red,
-  has_tremors: Bool? = none,
-}
-
-Duel is Json
+// The computer, if there is one, plays Gold.
+pub data Duel { arena: Arena, computer: Level?, first: Team, has_tremors: Bool }
 
 pub type Setup = duel(Duel) | trick(Trick)
-Setup is Json
 
 pub fn Setup.opening(self) -> Game {
   match self {
-    :duel(duel) => duel.arena.opening(duel.first, has_tremors: duel.has_tremors == true)
+    :duel(duel) => duel.arena.opening(duel.first, has_tremors: duel.has_tremors)
     :trick(trick) => trick.opening()
   }
 }
@@ -82,7 +72,7 @@ pub type Round {
   claim @setup is :duel(_) or @reports.size <= 1
 
   // There's a count just in a duel that has tremors, and such a duel is over within 80 shots.
-  claim (@game.countdown is not none) == (@setup is :duel(duel) and duel.has_tremors == true)
+  claim (@game.countdown is not none) == (@setup is :duel(duel) and duel.has_tremors)
   claim if @game.countdown is not none {
     @reports.size <= 80
       and (@game.outcome() is not none

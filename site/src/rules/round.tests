@@ -1,8 +1,14 @@
 import random
+import ./saved_setup { SavedDuel, SavedSetup }
 import ./slide { Shot }
 
-fn duel_on(arena: Arena, has_tremors: Bool? = true) -> Round {
-  Round(:duel(Duel { arena, computer: none, has_tremors }))
+fn duel_on(arena: Arena, has_tremors: Bool = true) -> Round {
+  Round(:duel(Duel { arena, computer: none, first: :red, has_tremors }))
+}
+
+// A save says that it has none, or is from before there were any.
+fn duel_without_tremors(saved: Bool?) -> Round {
+  Round(SavedSetup.duel(SavedDuel { computer: none, has_tremors: saved }).setup())
 }
 
 // Shoots the player's first, second, third or fourth puck.
@@ -38,7 +44,7 @@ test "tremors end a duel in which both sides only tap a puck against the wall" {
 }
 
 test "without tremors, such a duel goes on" {
-  round = stalled(duel_on(:well, has_tremors: each(some(false), none)), 100)
+  round = stalled(duel_without_tremors(each(some(false), none)), 100)
   expect round.game.floor.tile_count() == 120 and round.game.pucks.size == 8
   expect round.game.countdown is none and round.reports.all(report => report.tremor is none)
 }
@@ -103,12 +109,13 @@ test "tremors end a duel in which both sides only pass, and its save replays" {
 }
 
 test "without tremors, both sides can pass as often as they like, and nothing changes" {
-  start = duel_on(:well, has_tremors: each(some(false), none))
+  start = duel_without_tremors(each(some(false), none))
   round = passed(start, 100)
   expect round.game == start.game and round.reports.size == 100
 }
 
 test "the computer can't pass, and a trick has no pass" {
-  expect passed(Round(:duel(Duel { computer: each(Level.all) })), 1).after(:pass) is none
+  duel = Duel { arena: :well, computer: each(Level.all), first: :red, has_tremors: false }
+  expect passed(Round(:duel(duel)), 1).after(:pass) is none
   expect Round(:trick(:the_neck)).after(:pass) is none
 }
