@@ -175,5 +175,7 @@ try {
 } finally {
   await new Promise(resolve => chromium.on("exit", resolve).kill())
   server.close()
-  fs.rmSync(profile, { recursive: true, maxRetries: 10 })
+
+  // Chromium's helpers can still be writing there, and only this form looks again as it retries.
+  await fs.promises.rm(profile, { recursive: true, maxRetries: 10 })
 }
