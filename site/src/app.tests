@@ -1,5 +1,7 @@
 import test_tabs { becomes_true, css, open_tab, role, wait }
-import ./helpers { line_up, open_game, open_page, row, strike, tile_of }
+import ./helpers {
+  aim_shown, count_shown, latest_report, line_up, open_game, open_page, row, strike, tile_of,
+}
 
 with test_tabs
 
@@ -13,6 +15,18 @@ test "the page opens on a floor with one hole, and four pucks each" {
   edges = [0, 3, 1, 2].map(i => "M{corners[i]}L{corners[(i + 1) % 4]}")
   expect tab.attribute(css(".rim.glow"), "d") == edges.join("")
   expect tile_of(tab, 0) == (2, 8) and tile_of(tab, 4) == (8, 2)
+}
+
+test "a first turn goes as the README says" {
+  tab = open_tab("/")
+  tab.set_frame_rate(10)
+  expect tab.texts(role(:status)) == ["Red to shoot. Pull a puck back, and let go."]
+  tab.press("n")
+  expect aim_shown(tab) == ["Puck 2", "0°", "20%"] and tab.count(css(".doomed")) == 4
+  tab.press("space")
+  expect becomes_true(5s, () => tab.is_visible("The computer is taking aim…"))
+  expect latest_report(tab) == ["1. Red", "4 tiles crumbled."]
+  expect count_shown(tab) == "Tremor in 4 shots"
 }
 
 test "a shot takes one from each tile that it crosses" {
